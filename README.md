@@ -1,0 +1,3 @@
+# Crease Pattern Checker
+
+`creases` checks a grid-based paper folding design. SPEC.md describes it.

@@ -1,0 +1,56 @@
+// Points and lines of the grid. Lengths count half squares, so that the center of a square, where
+// its diagonals cross, has whole coordinates and all the geometry is exact.
+
+// x runs to the right, and y runs down, from the sheet's top left corner.
+pub data Point { x: Int, y: Int }
+
+// Writes a length in squares, as the designer does.
+pub fn in_squares(halves: Int) -> Text {
+  sign = if halves < 0 { "-" } else { "" }
+  half = if halves % 2 == 0 { "" } else { ".5" }
+  "{sign}{halves.abs() / 2}{half}"
+}
+
+pub Point is Shown {
+  fn text(self) -> Text { "{in_squares(@x)},{in_squares(@y)}" }
+}
+
+// The four ways that a crease can run.
+pub type Axis = horizontal | falling | vertical | rising
+
+// Returns the number that all the points of a line along this axis share.
+pub table Axis.offset(self, point: Point) -> Int {
+  :horizontal | _ => point.y
+  :falling    | _ => point.x - point.y
+  :vertical   | _ => point.x
+  :rising     | _ => point.x + point.y
+}
+
+// Returns how far along this axis a point is.
+pub fn Axis.position(self, point: Point) -> Int {
+  if self is :horizontal { point.x } else { point.y }
+}
+
+// Lines have no ends. One with an even offset runs through corners of the grid's squares.
+pub data Line { axis: Axis, offset: Int }
+
+// Returns none if the points are neither in a row, in a column nor on a diagonal.
+pub fn Line.through(a: Point, b: Point) -> Line? {
+  axis = try Axis.all.first_where(axis => axis.offset(a) == axis.offset(b))
+  Line { axis, offset: axis.offset(a) }
+}
+
+pub fn Line.point_at(self, position: Int) -> Point {
+  claim @axis.offset(result) == @offset and @axis.position(result) == position
+
+  match @axis {
+    :horizontal => Point { x: position, y: @offset }
+    :falling => Point { x: @offset + position, y: position }
+    :vertical => Point { x: @offset, y: position }
+    :rising => Point { x: @offset - position, y: position }
+  }
+}
+
+expect [0, 1, 4, -1, -5].map(in_squares) == ["0", "0.5", "2", "-0.5", "-2.5"]
+expect Line.through(Point { x: 0, y: 4 }, Point { x: 3, y: 1 }) == Line { axis: :rising, offset: 4 }
+expect Line.through(Point { x: 0, y: 0 }, Point { x: 4, y: 2 }) is none
