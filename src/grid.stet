@@ -15,8 +15,18 @@ pub Point is Shown {
   fn text(self) -> Text { "{in_squares(@x)},{in_squares(@y)}" }
 }
 
-// The four ways that a crease can run.
-pub type Axis = horizontal | falling | vertical | rising
+// A way to leave a point, in steps of 45° clockwise from east.
+pub type Heading = Int where 0 <= it < 8
+
+pub fn turned(heading: Heading, steps: Int) -> Heading { (heading + steps).floor_mod(8) }
+
+// The four ways that a crease can run. Positions along an axis grow toward `forward`.
+pub table Axis | forward: Heading {
+  horizontal   | 0
+  falling      | 1
+  vertical     | 2
+  rising       | 3
+}
 
 // Returns the number that all the points of a line along this axis share.
 pub table Axis.offset(self, point: Point) -> Int {
@@ -49,6 +59,15 @@ pub fn Line.point_at(self, position: Int) -> Point {
     :vertical => Point { x: @offset, y: position }
     :rising => Point { x: @offset - position, y: position }
   }
+}
+
+// Returns the position on this line where the other crosses it.
+pub fn Line.crossing(self, other: Line) -> Int {
+  require @axis != other.axis, @offset % 2 == 0, other.offset % 2 == 0
+
+  at_zero = other.axis.offset(@point_at(0))
+  per_step = other.axis.offset(@point_at(1)) - at_zero
+  (other.offset - at_zero) / per_step
 }
 
 expect [0, 1, 4, -1, -5].map(in_squares) == ["0", "0.5", "2", "-0.5", "-2.5"]

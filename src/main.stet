@@ -2,6 +2,7 @@
 import cli
 import io
 import system
+import ./mesh
 import ./pattern
 
 // Checks a grid-based crease pattern.
@@ -26,6 +27,13 @@ fn main() -> u8 {
     return report_error(invalid_input, "line {e.line_number}: {e.mistake.message}")
   }
 
-  Console.print(design.strokes.size.with_noun("crease", "creases"))
+  split = mesh.split(design) catch e {
+    return report_error(
+      invalid_input,
+      "the mountain on line {e.mountain_line} overlaps the valley on line {e.valley_line}",
+    )
+  }
+
+  Console.print(split.creases.size.with_noun("crease", "creases"))
   0
 }

@@ -18,6 +18,11 @@ pub fn Sheet.is_on_edge(self, point: Point) -> Bool {
   point.x == 0 or point.x == @width or point.y == 0 or point.y == @height
 }
 
+// The corners are in clockwise order, from the top left.
+pub fn Sheet.corners(self) -> List<Point> {
+  [(0, 0), (@width, 0), (@width, @height), (0, @height)].map(((x, y)) => Point { x, y })
+}
+
 // One crease as it was written, which others may cross or overlap. `start` and `end` are positions
 // on the line, and an unmarked stroke has no direction.
 pub data Stroke { line: Line, start: Int, end: Int, direction: Direction?, line_number: Int }
