@@ -2,38 +2,61 @@
 import cli
 import io
 import system
+import ./analysis { Analysis }
 import ./mesh
 import ./pattern
+import ./report
 
-// Checks a grid-based crease pattern.
-data Options { file: cli.FileOrDash }
+// Checks a grid-based crease pattern. FILE may be - for standard input. It has a line such as
+// "sheet 4 4", and then one such as "M 0,0 4,4" for each crease: M for a mountain, V for a valley,
+// or ? if it's unmarked.
+type Command =
+  | check(file: cli.FileOrDash)  // report the troublesome points
 
-Options is cli.Cli { file as "FILE" }
+Command is cli.Cli
 
+const trouble_found: u8 = 1
 const invalid_input: u8 = 2
+const output_lost: u8 = 3
 
+data InvalidInput { message: Text }
+
+fn read_design(file: cli.FileOrDash) -> Text {
+  bytes = io.reader_or_stdin(file.path()).read_all() catch e {
+    fail InvalidInput { message: "{e}" }
+  }
+
+  bytes.into_text() else fail InvalidInput { message: "the design isn't UTF-8 text" }
+}
+
+fn analyze(design: Str) -> Analysis {
+  analysis.analyze(design) catch e {
+    message = match e {
+      pattern.InvalidLine(line) => "line {line.line_number}: {line.mistake.message}"
+      mesh.Contradiction(lines) =>
+        "the mountain on line {lines.mountain_line} overlaps the valley on line {lines.valley_line}"
+    }
+
+    fail InvalidInput { message }
+  }
+}
+
+fn run(command: Command) -> u8 {
+  :check(file) = command
+  found = analyze(read_design(file))
+  io.with_stdout(add => add(report.check(found))) catch e {
+    return report_error(output_lost, "the output is incomplete: {e}")
+  }
+
+  if found.troubles.is_empty() { 0 } else { trouble_found }
+}
+
+// Prints the message on standard error, with any control characters escaped, and returns the code.
 fn report_error(exit_code: u8, message: Str) -> u8 {
   io.report(exit_code, "creases: {system.unquoted_line(message)}")
 }
 
 fn main() -> u8 {
-  options = cli.read<Options>("creases") catch e { return cli.report(e) }
-  bytes = io.reader_or_stdin(options.file.path()).read_all() catch e {
-    return report_error(invalid_input, "{e}")
-  }
-
-  text = bytes.utf8() else return report_error(invalid_input, "the design isn't UTF-8 text")
-  design = pattern.parse(text) catch e {
-    return report_error(invalid_input, "line {e.line_number}: {e.mistake.message}")
-  }
-
-  split = mesh.split(design) catch e {
-    return report_error(
-      invalid_input,
-      "the mountain on line {e.mountain_line} overlaps the valley on line {e.valley_line}",
-    )
-  }
-
-  Console.print(split.creases.size.with_noun("crease", "creases"))
-  0
+  command = cli.read<Command>("creases") catch e { return cli.report(e) }
+  run(command) catch e { report_error(invalid_input, e.message) }
 }

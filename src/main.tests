@@ -1,0 +1,62 @@
+// These tests run the real main on a simulated machine.
+import server/scenarios { CommandResult, run_command }
+
+const letter = "sheet 2 2\nV 1,0 1,2\nM 0,1 1,1\nV 1,1 2,1\n"
+
+fn with_tool(scene: fn()) {
+  scenarios.run(main, autostart: false, files: [("letter.txt", letter)], scene)
+}
+
+test "a design that passes still comes with the warning about layers" with scenarios {
+  with_tool(() => {
+    expect run_command("check letter.txt") == CommandResult {
+      stdout: """
+        Sheet     2 by 2
+        Creases   4
+        Meetings  1
+
+        Every meeting passes the local tests.
+        Passing the local tests doesn't prove that the layers can't collide.
+
+        """,
+    }
+  })
+}
+
+test "each troublesome point is listed with its reason" with scenarios {
+  design = "sheet 4 2\nM 0,0 1,1\nM 0,1 1,0\nV 2,0 2,1\nV 2,1 3,1\nV 3,0 3,2"
+  with_tool(() => {
+    expect run_command("check -", input: design) == CommandResult {
+      exit_code: 1,
+      stdout: """
+        Sheet     4 by 2
+        Creases   8
+        Meetings  4
+
+        0.5,0.5: 4 mountains and 0 valleys meet, but the counts must differ by 2
+        1,1: a crease stops in the middle of the paper
+        2,1: alternate wedges add up to 270° and 90°, but each set must make 180°
+        3,1: 3 creases meet, but a flat fold takes an even number
+        Trouble at 4 points.
+        Passing the local tests doesn't prove that the layers can't collide.
+
+        """,
+    }
+  })
+}
+
+fn refusal(message: Str) -> CommandResult {
+  CommandResult { exit_code: 2, stderr: "creases: {message}\n" }
+}
+
+test "input that can't be used is refused" with scenarios {
+  with_tool(() => {
+    expect run_command("check x") == refusal("\"x\": no such file or folder")
+    expect run_command("check -", input: [0xff]) == refusal("the design isn't UTF-8 text")
+    expect run_command("check -", input: "sheet 2 2\nM 0,0 2,1")
+      == refusal("line 2: a crease must run straight or at 45 degrees")
+    expect run_command("check -", input: "sheet 2 2\nM 0,0 2,2\nV 1,1 2,2")
+      == refusal("the mountain on line 2 overlaps the valley on line 3")
+    expect run_command("fold letter.txt").exit_code == 2
+  })
+}

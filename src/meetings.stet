@@ -1,0 +1,36 @@
+// Runs the local test at every meeting of creases.
+import ./mesh { Mesh }
+import ./pattern { Direction }
+import ./star { Flaw, Ray }
+
+pub data Trouble { vertex: Size, flaw: Flaw }
+
+// Only the vertices inside the sheet are tested. On its edge the paper doesn't have to close up,
+// and wedges that are multiples of 45° then fold in any directions.
+pub fn is_meeting(mesh: Mesh, vertex: Size) -> Bool {
+  not mesh.sheet.is_on_edge(mesh.vertices[vertex].at)
+}
+
+// `directions` has an item for each crease.
+pub fn star_at(mesh: Mesh, directions: [Direction?], vertex: Size) -> List<Ray> {
+  var rays = List<Ray>()
+  for heading in 0..8 {
+    crease = mesh.vertices[vertex].creases[heading] else continue
+    rays.push(Ray { heading, direction: directions[crease] })
+  }
+
+  rays
+}
+
+// Returns the meetings that fail by themselves, in reading order.
+pub fn find_troubles(mesh: Mesh, directions: [Direction?]) -> List<Trouble> {
+  var troubles = List<Trouble>()
+  for vertex in 0..mesh.vertices.size {
+    if not is_meeting(mesh, vertex) { continue }
+    if star.flaw(star_at(mesh, directions, vertex)) is some(flaw) {
+      troubles.push(Trouble { vertex, flaw })
+    }
+  }
+
+  troubles
+}

@@ -1,0 +1,42 @@
+// What the commands print as text.
+import ./analysis { Analysis }
+import ./grid { in_squares }
+import ./star { Flaw }
+
+pub const caveat = "Passing the local tests doesn't prove that the layers can't collide."
+
+pub fn check(analysis: Analysis) -> Text {
+  mesh = analysis.mesh
+  meeting_count = mesh.vertices.count(vertex => not mesh.sheet.is_on_edge(vertex.at))
+  var text = "Sheet     {in_squares(mesh.sheet.width)} by {in_squares(mesh.sheet.height)}\n"
+  text.add("Creases   {mesh.creases.size}\n")
+  text.add("Meetings  {meeting_count}\n\n")
+  for trouble in analysis.troubles {
+    text.add("{mesh.vertices[trouble.vertex].at}: {explain(trouble.flaw)}\n")
+  }
+
+  text + "{verdict(analysis)}\n{caveat}\n"
+}
+
+pub fn verdict(analysis: Analysis) -> Text {
+  if analysis.troubles.is_empty() { return "Every meeting passes the local tests." }
+  "Trouble at {analysis.troubles.size.with_noun("point", "points")}."
+}
+
+pub fn explain(flaw: Flaw) -> Text {
+  match flaw {
+    :loose_end => "a crease stops in the middle of the paper"
+    :odd_count(creases) => "{creases} creases meet, but a flat fold takes an even number"
+    :uneven_wedges(degrees) =>
+      "alternate wedges add up to {degrees}° and {360 - degrees}°, but each set must make 180°"
+    :unbalanced(mountains, valleys) => {
+      counts = [
+        mountains.with_noun("mountain", "mountains"),
+        valleys.with_noun("valley", "valleys"),
+      ]
+      "{counts.join(" and ")} meet, but the counts must differ by 2"
+    }
+    :trapped_wedge => "a smallest wedge is trapped between creases that fold the same way"
+    :no_choice => "no directions for its unmarked creases let it fold flat"
+  }
+}
