@@ -1,0 +1,167 @@
+// Pairs up the neighboring nodes of a graph, by Edmonds's blossom algorithm. Unlike the library's
+// matching, this one has optional nodes, and says which nodes are to blame when it's stuck.
+import graph { Graph }
+
+pub type NodeId = u32
+
+// A search grows a tree of paths from its root, whose edges are by turns unpaired and paired. An
+// outer node ends such a path of even length, and so can give up its mate.
+type Label = unseen | outer | inner
+
+type Node {
+  mate: NodeId? = none,
+  is_optional: Bool = false,
+  label: Label = :unseen,
+  // The next node toward the root, on a path that leaves this one by an unpaired edge.
+  parent: NodeId? = none,
+  // A blossom is an odd cycle that acts as one outer node. This link leads toward its base.
+  blossom: NodeId? = none,
+  is_on_walk: Bool = false,
+}
+
+// `outer` and `inner` list the nodes that the current search has given those labels.
+pub type Matching {
+  graph: Graph,
+  nodes: List<Node>,
+  outer: List<NodeId> = [],
+  inner: List<NodeId> = [],
+}
+
+// The graph has to have each edge in both directions.
+pub fn Matching.new(take graph: Graph) -> Matching {
+  nodes = List.filled(graph.node_count, Node {})
+  Matching { graph, nodes }
+}
+
+pub fn Matching.mate(self, node: NodeId) -> NodeId? { @nodes[node].mate }
+
+// Lets the node go without a mate.
+pub fn Matching.make_optional(edit self, node: NodeId) { @nodes[node].is_optional = true }
+
+// Gives `root` a mate if it needs one, and takes none from a node that needs one. If that can't be
+// done, it returns nodes that can't all be satisfied, whatever the others do.
+pub fn Matching.satisfy(edit self, root: NodeId) -> List<NodeId>? {
+  if @nodes[root].mate is not none or @nodes[root].is_optional { return none }
+
+  to_blame = if @search(root) { none } else { some(@outer + @inner) }
+
+  // Only the tree is cleared, so that a short search is cheap in a large graph.
+  for node in @outer + @inner {
+    @nodes[node] = Node { mate: @nodes[node].mate, is_optional: @nodes[node].is_optional }
+  }
+
+  @outer.clear()
+  @inner.clear()
+  to_blame
+}
+
+fn Matching.search(edit self, root: NodeId) -> Bool {
+  @make_outer(root)
+  var next = 0
+  while next < @outer.size {
+    node = @outer[next]
+    next += 1
+    if @nodes[node].is_optional {
+      @flip_path(@nodes[node].mate.take())
+      return true
+    }
+
+    for edge in 0..@graph.successors(node).size {
+      neighbor = @graph.successors(node)[edge]
+      match @nodes[neighbor].label {
+        :inner => {}
+        :outer => @close_blossom(node, neighbor)
+        :unseen => {
+          @nodes[neighbor].label = :inner
+          @nodes[neighbor].parent = node
+          @inner.push(neighbor)
+          mate = @nodes[neighbor].mate else {
+            @flip_path(neighbor)
+            return true
+          }
+
+          @make_outer(mate)
+        }
+      }
+    }
+  }
+
+  false
+}
+
+fn Matching.make_outer(edit self, node: NodeId) {
+  @nodes[node].label = :outer
+  @outer.push(node)
+}
+
+// Swaps the paired and the unpaired edges on the path from `end` to the root.
+fn Matching.flip_path(edit self, end: NodeId?) {
+  var next = end
+  while next is some(node) {
+    parent = @parent_of(node)
+    next = replace(edit @nodes[parent].mate, node)
+    @nodes[node].mate = parent
+  }
+}
+
+fn Matching.parent_of(self, node: NodeId) -> NodeId {
+  @nodes[node].parent else panic("a path in the tree goes on to the root")
+}
+
+// Returns the base of the largest blossom around the node, and shortens the links to it.
+fn Matching.base_of(edit self, node: NodeId) -> NodeId {
+  var base = node, at = node
+  while @nodes[base].blossom is some(next) { base = next }
+  while @nodes[at].blossom is some(next) {
+    @nodes[at].blossom = base
+    at = next
+  }
+
+  base
+}
+
+// An edge between two outer nodes closes an odd cycle, unless they're already in one.
+fn Matching.close_blossom(edit self, a: NodeId, b: NodeId) {
+  if @base_of(a) == @base_of(b) { return }
+
+  base = @common_base(a, b)
+  @absorb(a, b, base)
+  @absorb(b, a, base)
+}
+
+// Walks toward the root from both nodes by turns, until one walk meets the other.
+fn Matching.common_base(edit self, a: NodeId, b: NodeId) -> NodeId {
+  var walked = List<NodeId>(), walker: NodeId? = a, other: NodeId? = b
+  loop {
+    if walker is some(node) {
+      base = @base_of(node)
+      if @nodes[base].is_on_walk {
+        for passed in walked { @nodes[passed].is_on_walk = false }
+        return base
+      }
+
+      @nodes[base].is_on_walk = true
+      walked.push(base)
+      walker = @nodes[base].mate.map(mate => @parent_of(mate))
+    }
+
+    swap(edit walker, edit other)
+  }
+}
+
+// Adds one side of a cycle to the blossom at `base`. Its inner nodes become outer, since they can
+// now be reached the other way around, through `across`.
+fn Matching.absorb(edit self, start: NodeId, across: NodeId, base: NodeId) {
+  var node = start, previous = across
+  while @base_of(node) != base {
+    mate = @nodes[node].mate else panic("only the root has no mate")
+    @nodes[node].parent = previous
+    if @nodes[mate].label is :inner { @make_outer(mate) }
+    for member in [node, mate] {
+      if @nodes[member].blossom is none { @nodes[member].blossom = base }
+    }
+
+    previous = mate
+    node = @parent_of(mate)
+  }
+}

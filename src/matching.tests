@@ -1,0 +1,50 @@
+import random
+
+// Tries every way to pair the nodes that are `needed`, with each other or with any that are `free`.
+fn can_pair(neighbors: [List<Int>], needed: [Int], free: [Int]) -> Bool {
+  first = needed.first() else return true
+  neighbors[first].any(mate => {
+    rest = free.filter(node => node != first and node != mate)
+    free.has(mate) and can_pair(neighbors, needed.filter(node => rest.has(node)), rest)
+  })
+}
+
+fn random_neighbors(edit rng: random.Rng, count: Int) -> List<List<Int>> {
+  var neighbors = List.filled(count, List<Int>())
+  for _ in 0..count + rng.below(count) {
+    (a, b) = (rng.below(count), rng.below(count))
+    if a == b { continue }
+    neighbors[a].push_unique(b)
+    neighbors[b].push_unique(a)
+  }
+
+  neighbors
+}
+
+test "nodes are paired, or those that are blamed really can't be" (seed: u32) {
+  var rng = random.new(seed)
+  for _ in 0..30 {
+    count = 2 + rng.below(15)
+    neighbors = random_neighbors(edit rng, count)
+    all = List.filled_by(count, node => node)
+    var matching = Matching(Graph.of_lists(neighbors)), needed = List<Int>()
+    for node in all {
+      if rng.below(8) == 0 { matching.make_optional(u32(node)) } else { needed.push(node) }
+    }
+
+    for node in all {
+      blamed = matching.satisfy(u32(node)) else continue
+      expect not can_pair(neighbors, needed.filter(each => blamed.has(u32(each))), all)
+      matching.make_optional(u32(node))
+      needed.retain(each => each != node)
+    }
+
+    for node in all {
+      if matching.mate(u32(node)) is some(mate) {
+        expect neighbors[node].has(mate) and matching.mate(mate) == u32(node)
+      } else {
+        expect not needed.has(node)
+      }
+    }
+  }
+}
