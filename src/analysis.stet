@@ -1,12 +1,14 @@
 // All that's worked out about a design.
+import ./completion { Completion }
 import ./meetings { Trouble }
 import ./mesh { Mesh }
-import ./pattern
+import ./pattern { Direction }
 
-pub data Analysis { mesh: Mesh, troubles: List<Trouble> }
+// `directions` has an item for each of the mesh's creases, whether it was supplied or filled in.
+pub data Analysis { mesh: Mesh, directions: List<Direction?>, troubles: List<Trouble> }
 
 pub fn analyze(design: Str) -> Analysis {
   split = mesh.split(pattern.parse(design))
-  troubles = meetings.find_troubles(split, split.creases.map(crease => crease.given))
-  Analysis { mesh: split, troubles }
+  Completion { directions, troubles } = completion.complete(split)
+  Analysis { mesh: split, directions, troubles }
 }

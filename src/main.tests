@@ -12,7 +12,7 @@ test "a design that passes still comes with the warning about layers" with scena
     expect run_command("check letter.txt") == CommandResult {
       stdout: """
         Sheet     2 by 2
-        Creases   4
+        Creases   4 (4 supplied, 0 filled in, 0 left unmarked)
         Meetings  1
 
         Every meeting passes the local tests.
@@ -30,7 +30,7 @@ test "each troublesome point is listed with its reason" with scenarios {
       exit_code: 1,
       stdout: """
         Sheet     4 by 2
-        Creases   8
+        Creases   8 (8 supplied, 0 filled in, 0 left unmarked)
         Meetings  4
 
         0.5,0.5: 4 mountains and 0 valleys meet, but the counts must differ by 2
@@ -42,6 +42,21 @@ test "each troublesome point is listed with its reason" with scenarios {
 
         """,
     }
+  })
+}
+
+test "points that only fail together are listed together" with scenarios {
+  design = "sheet 3 2\nM 1,0 1,2\nM 2,0 2,2\nM 0,1 1,1\n? 1,1 2,1\nV 2,1 3,1"
+  with_tool(() => {
+    outcome = run_command("check -", input: design)
+    expect outcome.exit_code == 1
+    expect outcome.stdout.contains("""
+      Creases   7 (6 supplied, 0 filled in, 1 left unmarked)
+      Meetings  2
+
+      1,1 2,1: each can fold flat, but no directions for the unmarked creases suit them all
+      Trouble at 2 points.
+      """)
   })
 }
 

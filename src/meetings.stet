@@ -3,7 +3,17 @@ import ./mesh { Mesh }
 import ./pattern { Direction }
 import ./star { Flaw, Ray }
 
-pub data Trouble { vertex: Size, flaw: Flaw }
+pub type Trouble =
+  | alone(vertex: Size, flaw: Flaw)
+  // Each of these meetings can pass, but no choice for the unmarked creases lets them all.
+  | conflict(vertices: List<Size>)
+
+pub fn Trouble.vertices(self) -> List<Size> {
+  match self {
+    :alone(vertex, _) => [vertex]
+    :conflict(vertices) => vertices
+  }
+}
 
 // Only the vertices inside the sheet are tested. On its edge the paper doesn't have to close up,
 // and wedges that are multiples of 45° then fold in any directions.
@@ -28,7 +38,7 @@ pub fn find_troubles(mesh: Mesh, directions: [Direction?]) -> List<Trouble> {
   for vertex in 0..mesh.vertices.size {
     if not is_meeting(mesh, vertex) { continue }
     if star.flaw(star_at(mesh, directions, vertex)) is some(flaw) {
-      troubles.push(Trouble { vertex, flaw })
+      troubles.push(:alone(vertex, flaw))
     }
   }
 

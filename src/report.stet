@@ -1,6 +1,7 @@
 // What the commands print as text.
 import ./analysis { Analysis }
 import ./grid { in_squares }
+import ./meetings { Trouble }
 import ./star { Flaw }
 
 pub const caveat = "Passing the local tests doesn't prove that the layers can't collide."
@@ -9,21 +10,37 @@ pub fn check(analysis: Analysis) -> Text {
   mesh = analysis.mesh
   meeting_count = mesh.vertices.count(vertex => not mesh.sheet.is_on_edge(vertex.at))
   var text = "Sheet     {in_squares(mesh.sheet.width)} by {in_squares(mesh.sheet.height)}\n"
-  text.add("Creases   {mesh.creases.size}\n")
+  text.add("Creases   {count_creases(analysis)}\n")
   text.add("Meetings  {meeting_count}\n\n")
   for trouble in analysis.troubles {
-    text.add("{mesh.vertices[trouble.vertex].at}: {explain(trouble.flaw)}\n")
+    points = trouble.vertices().map(vertex => mesh.vertices[vertex].at.text())
+    text.add("{points.join(" ")}: {explain(trouble)}\n")
   }
 
   text + "{verdict(analysis)}\n{caveat}\n"
 }
 
-pub fn verdict(analysis: Analysis) -> Text {
-  if analysis.troubles.is_empty() { return "Every meeting passes the local tests." }
-  "Trouble at {analysis.troubles.size.with_noun("point", "points")}."
+fn count_creases(analysis: Analysis) -> Text {
+  total = analysis.mesh.creases.size
+  supplied = analysis.mesh.creases.count(crease => crease.given is not none)
+  left = analysis.directions.count(direction => direction is none)
+  "{total} ({supplied} supplied, {total - supplied - left} filled in, {left} left unmarked)"
 }
 
-pub fn explain(flaw: Flaw) -> Text {
+pub fn verdict(analysis: Analysis) -> Text {
+  if analysis.troubles.is_empty() { return "Every meeting passes the local tests." }
+  count = analysis.troubles.sum(trouble => trouble.vertices().size)
+  "Trouble at {count.with_noun("point", "points")}."
+}
+
+pub fn explain(trouble: Trouble) -> Text {
+  match trouble {
+    :alone(_, flaw) => explain_flaw(flaw)
+    :conflict(_) => "each can fold flat, but no directions for the unmarked creases suit them all"
+  }
+}
+
+fn explain_flaw(flaw: Flaw) -> Text {
   match flaw {
     :loose_end => "a crease stops in the middle of the paper"
     :odd_count(creases) => "{creases} creases meet, but a flat fold takes an even number"

@@ -42,3 +42,35 @@ pub fn scribble(edit rng: random.Rng, side: Int, count: Int) -> List<Written> {
 
   lines
 }
+
+fn has_sound_angles(headings: [Int]) -> Bool {
+  var alternate = 0
+  for i in 1..headings.size by 2 { alternate += headings[i] - headings[i - 1] }
+  headings.is_empty() or (headings.size % 2 == 0 and alternate == 4)
+}
+
+// Returns creases one square long, whose angles are sound at every point. It goes through the
+// grid's points in reading order, and picks the creases that lead on from each.
+pub fn sound_lines(edit rng: random.Rng, side: Int, marks: Str) -> List<Written> {
+  var lines = List<Written>(), arrivals = Set<(Point, Int)>()
+  for y in 0..=side {
+    for x in 0..=side {
+      from = Point { x: 2 * x, y: 2 * y }
+      arriving = [4, 5, 6, 7].filter(heading => arrivals.has((from, heading)))
+      is_inside = 0 < x < side and 0 < y < side
+      choices = List
+        .filled_by(16, bits => [0, 1, 2, 3].filter(bit => ((bits >> bit) & 1) == 1))
+        .filter(leaving => not is_inside or has_sound_angles(leaving + arriving))
+      for heading in choices[rng.below(choices.size)] {
+        middle = step(from, heading)
+        if not (0 < middle.x < 2 * side and 0 < middle.y < 2 * side) { continue }
+
+        mark = "{Char(marks[rng.below(marks.size)])}"
+        lines.push(Written { mark, from, heading, length: 2 })
+        arrivals.add((step(from, heading, 2), heading + 4))
+      }
+    }
+  }
+
+  lines
+}

@@ -1,0 +1,135 @@
+// Fills in the directions of unmarked creases.
+import ./matching { Matching, NodeId }
+import ./meetings { Trouble, is_meeting, star_at }
+import ./mesh { Crease, Mesh }
+import ./pattern { Direction }
+import ./star
+import ./wiring { Spoke, Wiring }
+
+// `directions` has an item for each crease.
+pub data Completion { directions: List<Direction?>, troubles: List<Trouble> }
+
+// One troublesome point doesn't stop the rest of the sheet from being filled in.
+pub fn complete(mesh: Mesh) -> Completion {
+  // A direction that the designer supplied is never changed.
+  claim result.directions.size == mesh.creases.size
+  claim every id, crease in mesh.creases {
+    if crease.given is not none { result.directions[id] == crease.given }
+  }
+
+  given = mesh.creases.map(crease => crease.given)
+  var troubles = meetings.find_troubles(mesh, given)
+  var solver = Solver(mesh, given, troubled_vertices(mesh, troubles))
+  troubles.append(solver.solve())
+
+  is_troubled = troubled_vertices(mesh, troubles)
+  directions = List.filled_by(mesh.creases.size, id => {
+    crease = mesh.creases[id]
+    if crease.given is not none or is_stranded(mesh, is_troubled, crease) {
+      crease.given
+    } else {
+      some(solver.direction_of(id))
+    }
+  })
+
+  if not the_rest_pass(mesh, directions, is_troubled) { panic("the filled-in directions fail") }
+  Completion { directions, troubles }
+}
+
+fn troubled_vertices(mesh: Mesh, troubles: [Trouble]) -> List<Bool> {
+  var is_troubled = List.filled(mesh.vertices.size, false)
+  for trouble in troubles {
+    for vertex in trouble.vertices() { is_troubled[vertex] = true }
+  }
+
+  is_troubled
+}
+
+fn must_pass(mesh: Mesh, is_troubled: [Bool], vertex: Size) -> Bool {
+  is_meeting(mesh, vertex) and not is_troubled[vertex]
+}
+
+// A crease that leads to trouble, and to no sound meeting, has nothing to go by.
+fn is_stranded(mesh: Mesh, is_troubled: [Bool], crease: Crease) -> Bool {
+  ends = [crease.from, crease.to]
+  ends.any(end => is_troubled[end]) and not ends.any(end => must_pass(mesh, is_troubled, end))
+}
+
+// The solver only proposes directions, and the local test has the last word.
+fn the_rest_pass(mesh: Mesh, directions: [Direction?], is_troubled: [Bool]) -> Bool {
+  for vertex in 0..mesh.vertices.size {
+    if not must_pass(mesh, is_troubled, vertex) { continue }
+
+    rays = star_at(mesh, directions, vertex)
+    if rays.any(ray => ray.direction is none) or star.flaw(rays) is not none { return false }
+  }
+
+  true
+}
+
+// An unmarked crease has a port at each end, and it's a mountain if those are paired together.
+data Ports { from: NodeId? = none, to: NodeId? = none }
+
+// The nodes of vertex v are those from `starts[v]` up to `starts[v + 1]`.
+type Solver { pairs: Matching, starts: List<Size>, ports: List<Ports> }
+
+fn Solver.new(mesh: Mesh, given: [Direction?], is_troubled: [Bool]) -> Solver {
+  var wiring = Wiring(), starts: List<Size> = [0]
+  var ports = List.filled(mesh.creases.size, Ports {})
+  for vertex in 0..mesh.vertices.size {
+    rays = if must_pass(mesh, is_troubled, vertex) { star_at(mesh, given, vertex) } else { [] }
+    if rays.any(ray => ray.direction is none) {
+      degrees = star.angles(rays)
+      var spokes = List<Spoke>()
+      for i, id in mesh.vertices[vertex].creases.filter_map(id => id) {
+        port = if given[id] == :mountain { none } else { some(wiring.add_node()) }
+        if vertex == mesh.creases[id].from { ports[id].from = port } else { ports[id].to = port }
+        spokes.push(Spoke { port, degrees: degrees[i] })
+      }
+
+      wiring.add_meeting(spokes)
+    }
+
+    starts.push(wiring.node_count)
+  }
+
+  // An end on the sheet's edge or at a troublesome point takes whatever the other end needs.
+  first_free_end = wiring.node_count
+  for id, edit ends in ports {
+    if given[id] is not none { continue }
+    from = ends.from else wiring.add_node()
+    to = ends.to else wiring.add_node()
+    wiring.connect(from, to)
+    ends = Ports { from, to }
+  }
+
+  node_count = wiring.node_count
+  var pairs = Matching(wiring.into_graph())
+  for node in first_free_end..node_count { pairs.make_optional(u32(node)) }
+  Solver { pairs, starts, ports }
+}
+
+// Returns the groups of meetings that can't all pass. Each group is let off once it's found, so it
+// isn't blamed again, and doesn't constrain the others.
+fn Solver.solve(edit self) -> List<Trouble> {
+  var conflicts = List<Trouble>()
+  for root in 0..@starts[@starts.size - 1] {
+    blamed = @pairs.satisfy(u32(root)) else continue
+    var vertices = blamed.map(node => Size(@starts.partition_point(start => start <= node) - 1))
+    vertices.sort()
+    vertices.dedup()
+    for vertex in vertices {
+      for node in @starts[vertex]..@starts[vertex + 1] { @pairs.make_optional(u32(node)) }
+    }
+
+    conflicts.push(:conflict(vertices))
+  }
+
+  conflicts
+}
+
+// Takes an unmarked crease. If nothing constrains it, it's a valley.
+fn Solver.direction_of(self, id: Size) -> Direction {
+  Ports { from: some(from), to: some(to) } = @ports[id] else panic("an unmarked crease has ports")
+  if @pairs.mate(from) == to { :mountain } else { :valley }
+}

@@ -1,0 +1,101 @@
+import random
+import ./mesh
+import ./pattern
+import ./samples
+import ./stacking
+
+fn mesh_of(design: Str) -> Mesh { mesh.split(pattern.parse(design)) }
+
+test "a missing direction is worked out from the others" {
+  done = complete(mesh_of("sheet 2 2\nM 0,1 2,1\nM 1,0 1,1\n? 1,1 1,2"))
+  expect done == Completion { directions: [:mountain, :mountain, :mountain, :valley], troubles: [] }
+}
+
+test "a crease that meets no other is a valley" {
+  expect complete(mesh_of("sheet 2 2\n? 0,0 2,2")).directions == [:valley]
+}
+
+test "a crease that only leads to trouble stays unmarked, and the rest is filled in" {
+  done = complete(mesh_of("sheet 4 2\n? 1,0 1,1\nM 3,0 3,1\n? 3,1 3,2"))
+  expect done.directions == [none, :mountain, :mountain]
+  expect done.troubles is [:alone(_, :loose_end)]
+}
+
+// Each crossing needs an odd number of valleys, so the creases that reach the edge settle whether
+// the grid can fold. A search that backtracks would take some 2^800 steps to find that it can't.
+test "a large square grid with only its rim marked is settled either way" {
+  for first in ["M", "V"] {
+    var design = "sheet 31 31\n"
+    for i in 1..31 {
+      design.add("? {i},0 {i},31\n? 0,{i} 31,{i}\n{if i == 1 { first } else { "M" }} {i},0 {i},1\n")
+      design.add("M {i},30 {i},31\nM 0,{i} 1,{i}\nM 30,{i} 31,{i}\n")
+    }
+
+    troubles = complete(mesh_of(design)).troubles
+    expect troubles.map(trouble => trouble.vertices().size) == if first == "M" { [] } else { [900] }
+  }
+}
+
+fn marks_at(split: Mesh, directions: [Direction?], vertex: Size) -> Text {
+  var marks = ""
+  for crease in split.vertices[vertex].creases {
+    marks.add(if crease is some(id) { directions[id]?.letter else "?" } else { "." })
+  }
+
+  marks
+}
+
+// The model tries every flat star at each of these vertices in turn.
+fn can_all_pass(split: Mesh, flat: [Text], directions: [Direction?], vertices: [Size]) -> Bool {
+  vertex = vertices.first() else return true
+  marks = marks_at(split, directions, vertex)
+  flat.any(full => {
+    if not stacking.can_become(marks, full) { return false }
+
+    var chosen = copy directions
+    for heading, crease in split.vertices[vertex].creases {
+      if crease is some(id) {
+        chosen[id] = if full[heading] == 'M' { :mountain } else { :valley }
+      }
+    }
+
+    can_all_pass(split, flat, chosen, vertices[1..])
+  })
+}
+
+test "marks are kept, reported trouble is real, and every other point can be stacked" {
+  set_time_limit(120s)
+  flat = stacking.flat_stars().keys()
+  var rng = random.new(1), passes = 0, conflicts = 0
+  for round in 0..1500 {
+    marks = ["MV?", "MV???", "MV????????"][round % 3]
+    split = mesh_of(samples.design_of(4, 4, samples.sound_lines(edit rng, 4, marks)))
+    given = split.creases.map(crease => crease.given)
+    done = complete(split)
+    for id, direction in given { expect direction is none or done.directions[id] == direction }
+
+    for trouble in done.troubles {
+      expect not can_all_pass(split, flat, given, trouble.vertices())
+      if trouble is :conflict(vertices) {
+        expect vertices.all(vertex => can_all_pass(split, flat, given, [vertex]))
+        conflicts += 1
+      }
+    }
+
+    reported = done.troubles.flat_map(trouble => trouble.vertices())
+    expect Set.of(reported).size == reported.size
+    for id, vertex in split.vertices {
+      if 0 < vertex.at.x < 8 and 0 < vertex.at.y < 8 and not reported.has(id) {
+        expect flat.has(marks_at(split, done.directions, id))
+      }
+    }
+
+    if reported.is_empty() {
+      expect not done.directions.has(none)
+      passes += 1
+    }
+  }
+
+  // Both outcomes have to be common for this test to show much.
+  expect passes > 200 and conflicts > 200
+}
