@@ -11,7 +11,8 @@ import ./report
 // "sheet 4 4", and then one such as "M 0,0 4,4" for each crease: M for a mountain, V for a valley,
 // or ? if it's unmarked.
 type Command =
-  | check(file: cli.FileOrDash)  // report the troublesome points
+  | check(file: cli.FileOrDash)     // report the troublesome points
+  | complete(file: cli.FileOrDash)  // print the design with its missing directions filled in
 
 Command is cli.Cli
 
@@ -41,22 +42,34 @@ fn analyze(design: Str) -> Analysis {
   }
 }
 
+fn Command.file(self) -> cli.FileOrDash {
+  match self {
+    :check(file) | :complete(file) => file
+  }
+}
+
 fn run(command: Command) -> u8 {
-  :check(file) = command
-  found = analyze(read_design(file))
-  io.with_stdout(add => add(report.check(found))) catch e {
-    return report_error(output_lost, "the output is incomplete: {e}")
+  design = read_design(command.file())
+  found = analyze(design)
+  output = match command {
+    :check(_) => report.check(found)
+    :complete(_) => report.completed(design, found)
   }
 
-  if found.troubles.is_empty() { 0 } else { trouble_found }
+  io.with_stdout(add => add(output)) catch e {
+    return tell(output_lost, "the output is incomplete: {e}")
+  }
+
+  exit_code = if found.troubles.is_empty() { 0 } else { trouble_found }
+  if command is :check(_) { exit_code } else { tell(exit_code, report.summary(found)) }
 }
 
 // Prints the message on standard error, with any control characters escaped, and returns the code.
-fn report_error(exit_code: u8, message: Str) -> u8 {
+fn tell(exit_code: u8, message: Str) -> u8 {
   io.report(exit_code, "creases: {system.unquoted_line(message)}")
 }
 
 fn main() -> u8 {
   command = cli.read<Command>("creases") catch e { return cli.report(e) }
-  run(command) catch e { report_error(invalid_input, e.message) }
+  run(command) catch e { tell(invalid_input, e.message) }
 }

@@ -60,6 +60,31 @@ test "points that only fail together are listed together" with scenarios {
   })
 }
 
+const all_pass = "creases: Every meeting passes the local tests. {report.caveat}\n"
+
+test "complete keeps what was written, and adds what was missing" with scenarios {
+  design = "sheet 2 2 # mine\nM 0,1 2,1\n? 1,0 1,2\nm 1,0 1,1"
+  with_tool(() => {
+    expect run_command("complete -", input: design) == CommandResult {
+      stdout: "{design}\n\n# Filled in. {report.caveat}\nV 1,1 1,2\n",
+      stderr: all_pass,
+    }
+
+    expect run_command("complete letter.txt") == CommandResult { stdout: letter, stderr: all_pass }
+  })
+}
+
+test "complete still fills in what it can when there's trouble" with scenarios {
+  design = "sheet 3 2\n? 1,0 1,1\n? 2,0 2,2\n"
+  with_tool(() => {
+    expect run_command("complete -", input: design) == CommandResult {
+      exit_code: 1,
+      stdout: "{design}\n# Filled in. {report.caveat}\nV 2,0 2,2\n",
+      stderr: "creases: Trouble at 1 point. {report.caveat}\n",
+    }
+  })
+}
+
 fn refusal(message: Str) -> CommandResult {
   CommandResult { exit_code: 2, stderr: "creases: {message}\n" }
 }

@@ -27,7 +27,29 @@ fn count_creases(analysis: Analysis) -> Text {
   "{total} ({supplied} supplied, {total - supplied - left} filled in, {left} left unmarked)"
 }
 
-pub fn verdict(analysis: Analysis) -> Text {
+// Returns the design as it was written, followed by a line for each direction that was filled in.
+// It reads back with those directions, since a mark holds over an unmarked crease.
+pub fn completed(design: Str, analysis: Analysis) -> Text {
+  claim result.starts_with(design)
+
+  mesh = analysis.mesh
+  var added = ""
+  for id, crease in mesh.creases {
+    if crease.given is none and analysis.directions[id] is some(direction) {
+      (from, to) = (mesh.vertices[crease.from].at, mesh.vertices[crease.to].at)
+      added.add("{direction.letter} {from} {to}\n")
+    }
+  }
+
+  if added.is_empty() { return design }
+  gap = if design.ends_with("\n") { "\n" } else { "\n\n" }
+  design + "{gap}# Filled in. {caveat}\n{added}"
+}
+
+// Sums up a run whose output goes to a file or to another program.
+pub fn summary(analysis: Analysis) -> Text { "{verdict(analysis)} {caveat}" }
+
+fn verdict(analysis: Analysis) -> Text {
   if analysis.troubles.is_empty() { return "Every meeting passes the local tests." }
   count = analysis.troubles.sum(trouble => trouble.vertices().size)
   "Trouble at {count.with_noun("point", "points")}."
