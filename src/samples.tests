@@ -74,3 +74,34 @@ pub fn sound_lines(edit rng: random.Rng, side: Int, marks: Str) -> List<Written>
 
   lines
 }
+
+// A spot is a point that's measured in eighths of a square, so that it can lie between creases.
+// These are one in each of the four triangles that a square's diagonals make.
+pub fn spots(side: Int) -> List<Point> {
+  var all = List<Point>()
+  for x in 0..side {
+    for y in 0..side {
+      for heading in 0..8 by 2 {
+        all.push(step(Point { x: 8 * x + 4, y: 8 * y + 4 }, heading, 2))
+      }
+    }
+  }
+
+  all
+}
+
+// Returns a spot just to one side of the crease that leaves `from` by this heading.
+pub fn beside(from: Point, heading: Int, turn: Int) -> Point {
+  along = step(Point { x: 4 * from.x, y: 4 * from.y }, heading, 2)
+  step(along, (heading + turn) % 8)
+}
+
+// Whether the spot is strictly inside a convex outline, which may run either way around.
+pub fn holds(outline: [Point], spot: Point) -> Bool {
+  sides = List.filled_by(outline.size, i => {
+    (a, b) = (outline[i], outline[(i + 1) % outline.size])
+    ((b.x - a.x) * (spot.y - 4 * a.y) - (b.y - a.y) * (spot.x - 4 * a.x)).sign()
+  })
+
+  sides.sum().abs() == outline.size
+}
