@@ -1,14 +1,28 @@
 // All that's worked out about a design.
 import ./completion { Completion }
+import ./faces
+import ./folding { FoldedFace }
 import ./meetings { Trouble }
 import ./mesh { Mesh }
 import ./pattern { Direction }
 
-// `directions` has an item for each of the mesh's creases, whether it was supplied or filled in.
-pub data Analysis { mesh: Mesh, directions: List<Direction?>, troubles: List<Trouble> }
+pub data Analysis {
+  mesh: Mesh,
+  // This has an item for each of the mesh's creases, whether it was supplied or filled in.
+  directions: List<Direction?>,
+  troubles: List<Trouble>,
+  // Directions don't affect where the faces land, so this is only none if some angles are wrong.
+  folded: List<FoldedFace>?,
+}
 
 pub fn analyze(design: Str) -> Analysis {
   split = mesh.split(pattern.parse(design))
   Completion { directions, troubles } = completion.complete(split)
-  Analysis { mesh: split, directions, troubles }
+  folded = if troubles.any(trouble => trouble.is_in_angles()) {
+    none
+  } else {
+    some(folding.fold(faces.trace(split)) else panic("sound angles make all routes agree"))
+  }
+
+  Analysis { mesh: split, directions, troubles, folded }
 }

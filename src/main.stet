@@ -13,6 +13,7 @@ import ./report
 type Command =
   | check(file: cli.FileOrDash)     // report the troublesome points
   | complete(file: cli.FileOrDash)  // print the design with its missing directions filled in
+  | faces(file: cli.FileOrDash)     // list where each face lands
 
 Command is cli.Cli
 
@@ -44,7 +45,7 @@ fn analyze(design: Str) -> Analysis {
 
 fn Command.file(self) -> cli.FileOrDash {
   match self {
-    :check(file) | :complete(file) => file
+    :check(file) | :complete(file) | :faces(file) => file
   }
 }
 
@@ -54,6 +55,7 @@ fn run(command: Command) -> u8 {
   output = match command {
     :check(_) => report.check(found)
     :complete(_) => report.completed(design, found)
+    :faces(_) => report.faces(found)
   }
 
   io.with_stdout(add => add(output)) catch e {

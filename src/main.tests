@@ -37,7 +37,7 @@ test "each troublesome point is listed with its reason" with scenarios {
         1,1: a crease stops in the middle of the paper
         2,1: alternate wedges add up to 270° and 90°, but each set must make 180°
         3,1: 3 creases meet, but a flat fold takes an even number
-        Trouble at 4 points.
+        Trouble at 4 points. The faces have no folded position until the angles are mended.
         Passing the local tests doesn't prove that the layers can't collide.
 
         """,
@@ -80,7 +80,35 @@ test "complete still fills in what it can when there's trouble" with scenarios {
     expect run_command("complete -", input: design) == CommandResult {
       exit_code: 1,
       stdout: "{design}\n# Filled in. {report.caveat}\nV 2,0 2,2\n",
-      stderr: "creases: Trouble at 1 point. {report.caveat}\n",
+      stderr: "creases: Trouble at 1 point. {report.no_folded_position} {report.caveat}\n",
+    }
+  })
+}
+
+test "faces lists where each face lands, and which side is up" with scenarios {
+  with_tool(() => {
+    expect run_command("faces letter.txt") == CommandResult {
+      stdout: """
+        front 0,0 1,0 1,1 0,1 -> 0,0 1,0 1,1 0,1
+        back  1,0 2,0 2,1 1,1 -> 1,0 0,0 0,1 1,1
+        back  0,1 1,1 1,2 0,2 -> 0,1 1,1 1,0 0,0
+        front 1,1 2,1 2,2 1,2 -> 1,1 0,1 0,0 1,0
+
+        """,
+      stderr: all_pass,
+    }
+  })
+}
+
+test "faces land despite wrong directions, but not despite wrong angles" with scenarios {
+  with_tool(() => {
+    wrong_directions = run_command("faces -", input: "sheet 1 1\nM 0,0 1,1\nM 0,1 1,0")
+    expect wrong_directions.exit_code == 1
+    expect wrong_directions.stdout.lines().map(line => line.first_bytes(5))
+      == ["front", "back ", "back ", "front"]
+    expect run_command("faces -", input: "sheet 2 2\nM 1,0 1,1\nM 1,1 2,1") == CommandResult {
+      exit_code: 1,
+      stderr: "creases: Trouble at 1 point. {report.no_folded_position} {report.caveat}\n",
     }
   })
 }

@@ -15,6 +15,8 @@ pub fn Trouble.vertices(self) -> List<Size> {
   }
 }
 
+pub fn Trouble.is_in_angles(self) -> Bool { self is :alone(_, flaw) and flaw.is_in_angles() }
+
 // Only the vertices inside the sheet are tested. On its edge the paper doesn't have to close up,
 // and wedges that are multiples of 45° then fold in any directions.
 pub fn is_meeting(mesh: Mesh, vertex: Size) -> Bool {

@@ -1,10 +1,12 @@
 // What the commands print as text.
 import ./analysis { Analysis }
-import ./grid { in_squares }
+import ./grid { Point, in_squares }
 import ./meetings { Trouble }
 import ./star { Flaw }
 
 pub const caveat = "Passing the local tests doesn't prove that the layers can't collide."
+
+pub const no_folded_position = "The faces have no folded position until the angles are mended."
 
 pub fn check(analysis: Analysis) -> Text {
   mesh = analysis.mesh
@@ -13,8 +15,8 @@ pub fn check(analysis: Analysis) -> Text {
   text.add("Creases   {count_creases(analysis)}\n")
   text.add("Meetings  {meeting_count}\n\n")
   for trouble in analysis.troubles {
-    points = trouble.vertices().map(vertex => mesh.vertices[vertex].at.text())
-    text.add("{points.join(" ")}: {explain(trouble)}\n")
+    points = trouble.vertices().map(vertex => mesh.vertices[vertex].at)
+    text.add("{spaced(points)}: {explain(trouble)}\n")
   }
 
   text + "{verdict(analysis)}\n{caveat}\n"
@@ -46,13 +48,28 @@ pub fn completed(design: Str, analysis: Analysis) -> Text {
   design + "{gap}# Filled in. {caveat}\n{added}"
 }
 
+// Lists each face's corners on the flat sheet, and where the same corners land.
+pub fn faces(analysis: Analysis) -> Text {
+  folded = analysis.folded else return ""
+  var text = ""
+  for face in folded {
+    side = if face.placement.is_turned_over() { "back " } else { "front" }
+    text.add("{side} {spaced(face.outline)} -> {spaced(face.landed)}\n")
+  }
+
+  text
+}
+
+fn spaced(points: [Point]) -> Text { points.map(point => point.text()).join(" ") }
+
 // Sums up a run whose output goes to a file or to another program.
 pub fn summary(analysis: Analysis) -> Text { "{verdict(analysis)} {caveat}" }
 
 fn verdict(analysis: Analysis) -> Text {
   if analysis.troubles.is_empty() { return "Every meeting passes the local tests." }
   count = analysis.troubles.sum(trouble => trouble.vertices().size)
-  "Trouble at {count.with_noun("point", "points")}."
+  trouble = "Trouble at {count.with_noun("point", "points")}."
+  if analysis.folded is none { "{trouble} {no_folded_position}" } else { trouble }
 }
 
 pub fn explain(trouble: Trouble) -> Text {
