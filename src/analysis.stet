@@ -1,7 +1,8 @@
 // All that's worked out about a design.
 import ./completion { Completion }
 import ./faces
-import ./folding { FoldedFace }
+import ./folding { Folded }
+import ./grid { Point }
 import ./meetings { Trouble }
 import ./mesh { Mesh }
 import ./pattern { Direction }
@@ -12,7 +13,7 @@ pub data Analysis {
   directions: List<Direction?>,
   troubles: List<Trouble>,
   // Directions don't affect where the faces land, so this is only none if some angles are wrong.
-  folded: List<FoldedFace>?,
+  folded: Folded?,
 }
 
 pub fn analyze(design: Str) -> Analysis {
@@ -25,4 +26,11 @@ pub fn analyze(design: Str) -> Analysis {
   }
 
   Analysis { mesh: split, directions, troubles, folded }
+}
+
+// Returns where a meeting of creases lands.
+pub fn Analysis.landing_of(self, folded: Folded, meeting: Size) -> Point {
+  vertex = @mesh.vertices[meeting]
+  crease = vertex.creases.filter_map(id => id)[0]
+  folded.landing_of(crease, vertex.at)
 }

@@ -6,13 +6,22 @@ import ./placement { Placement, unmoved }
 // `landed` has the position of each corner in `outline`, once the sheet is folded.
 pub data FoldedFace { outline: List<Point>, placement: Placement, landed: List<Point> }
 
+pub data Folded { faces: List<FoldedFace>, hinges: List<Hinge> }
+
+// Takes a point on this crease of the mesh.
+pub fn Folded.landing_of(self, crease: Size, point: Point) -> Point {
+  @faces[@hinges[crease].left].placement.apply(point)
+}
+
 // Returns none if two routes across the sheet would put a face in different positions.
-pub fn fold(faces: Faces) -> List<FoldedFace>? {
+pub fn fold(faces: Faces) -> Folded? {
   placements = try place(faces.outlines.size, faces.hinges)
-  List.filled_by(faces.outlines.size, face => {
+  folded = List.filled_by(faces.outlines.size, face => {
     (outline, placement) = (faces.outlines[face], placements[face])
     FoldedFace { outline, placement, landed: outline.map(corner => placement.apply(corner)) }
   })
+
+  Folded { faces: folded, hinges: faces.hinges }
 }
 
 fn place(face_count: Size, hinges: [Hinge]) -> List<Placement>? {

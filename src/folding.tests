@@ -9,7 +9,7 @@ fn faces_of(design: Str) -> Faces { faces.trace(mesh.split(pattern.parse(design)
 
 fn landings_of(design: Str) -> List<Text> {
   folded = fold(faces_of(design)) else panic("the routes disagree")
-  folded.map(face => face.landed.map(corner => corner.text()).join(" "))
+  folded.faces.map(face => face.landed.map(corner => corner.text()).join(" "))
 }
 
 expect landings_of("sheet 3 1\nV 1,0 1,1") == ["0,0 1,0 1,1 0,1", "1,0 -1,0 -1,1 1,1"]
@@ -55,7 +55,8 @@ test "each face lands where walks across the sheet say that it does" (seed: u32)
   lines = samples.sound_lines(edit rng, 4, "?")
   folded = fold(faces_of(samples.design_of(4, 4, lines))) else panic("the routes disagree")
   spot = Point { x: 8 * rng.below(4) + 3, y: 8 * rng.below(4) + 2 }
-  face = folded.first_where(face => samples.holds(face.outline, spot)) else panic("it's on a face")
+  face =
+    folded.faces.first_where(face => samples.holds(face.outline, spot)) else panic("it's on a face")
 
   shift = face.placement.shift
   in_eighths = Placement { ..face.placement, shift: Point { x: 4 * shift.x, y: 4 * shift.y } }

@@ -14,7 +14,10 @@ test "a design that passes still comes with the warning about layers" with scena
         Sheet     2 by 2
         Creases   4 (4 supplied, 0 filled in, 0 left unmarked)
         Meetings  1
+        Faces     4
+        Folded    1 by 1
 
+        {"  {"█".repeat(32)}\n".repeat(16)}
         Every meeting passes the local tests.
         Passing the local tests doesn't prove that the layers can't collide.
 
@@ -50,9 +53,9 @@ test "points that only fail together are listed together" with scenarios {
   with_tool(() => {
     outcome = run_command("check -", input: design)
     expect outcome.exit_code == 1
+    expect outcome.stdout.contains("Creases   7 (6 supplied, 0 filled in, 1 left unmarked)")
     expect outcome.stdout.contains("""
-      Creases   7 (6 supplied, 0 filled in, 1 left unmarked)
-      Meetings  2
+        X{"█".repeat(30)}X
 
       1,1 2,1: each can fold flat, but no directions for the unmarked creases suit them all
       Trouble at 2 points.

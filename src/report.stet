@@ -1,7 +1,9 @@
 // What the commands print as text.
 import ./analysis { Analysis }
+import ./folding { Folded }
 import ./grid { Point, in_squares }
 import ./meetings { Trouble }
+import ./silhouette { Silhouette }
 import ./star { Flaw }
 
 pub const caveat = "Passing the local tests doesn't prove that the layers can't collide."
@@ -13,13 +15,29 @@ pub fn check(analysis: Analysis) -> Text {
   meeting_count = mesh.vertices.count(vertex => not mesh.sheet.is_on_edge(vertex.at))
   var text = "Sheet     {in_squares(mesh.sheet.width)} by {in_squares(mesh.sheet.height)}\n"
   text.add("Creases   {count_creases(analysis)}\n")
-  text.add("Meetings  {meeting_count}\n\n")
+  text.add("Meetings  {meeting_count}\n")
+  if analysis.folded is some(folded) { text.add(describe_folded(analysis, folded)) }
+
+  text.add("\n")
   for trouble in analysis.troubles {
     points = trouble.vertices().map(vertex => mesh.vertices[vertex].at)
     text.add("{spaced(points)}: {explain(trouble)}\n")
   }
 
   text + "{verdict(analysis)}\n{caveat}\n"
+}
+
+fn describe_folded(analysis: Analysis, folded: Folded) -> Text {
+  shape = Silhouette.of(folded.faces)
+  marks = analysis.troubles
+    .flat_map(trouble => trouble.vertices())
+    .map(vertex => analysis.landing_of(folded, vertex))
+  """
+    Faces     {folded.faces.size}
+    Folded    {in_squares(shape.width)} by {in_squares(shape.height)}
+
+    {shape.draw(marks)}
+    """
 }
 
 fn count_creases(analysis: Analysis) -> Text {
@@ -52,7 +70,7 @@ pub fn completed(design: Str, analysis: Analysis) -> Text {
 pub fn faces(analysis: Analysis) -> Text {
   folded = analysis.folded else return ""
   var text = ""
-  for face in folded {
+  for face in folded.faces {
     side = if face.placement.is_turned_over() { "back " } else { "front" }
     text.add("{side} {spaced(face.outline)} -> {spaced(face.landed)}\n")
   }

@@ -1,0 +1,109 @@
+// The shape of the folded paper, and a drawing of it in text.
+import ./folding { FoldedFace }
+import ./grid { Axis, Point }
+
+// The most pixels along a side of the drawing. A character is one pixel wide and two high.
+const max_pixels = 32
+
+// The lowest and the highest offset that a shape reaches, for one axis.
+data Extent { low: Int, high: Int }
+
+// A convex shape whose sides follow the grid's axes is fixed by its extent for each of them.
+fn extents_of(corners: [Point]) -> List<Extent> {
+  Axis.all.map(axis => {
+    first = axis.offset(corners[0])
+    var extent = Extent { low: first, high: first }
+    for corner in corners {
+      extent.low = min(extent.low, axis.offset(corner))
+      extent.high = max(extent.high, axis.offset(corner))
+    }
+
+    extent
+  })
+}
+
+// The paper is the union of `shapes`, which lie within a box at `origin`.
+pub data Silhouette { shapes: List<List<Point>>, origin: Point, width: Int, height: Int }
+
+// Faces that land exactly on one another, as most do, become one shape.
+pub fn Silhouette.of(faces: [FoldedFace]) -> Silhouette {
+  var seen = Set<List<Extent>>(), shapes = List<List<Point>>()
+  for face in faces {
+    if seen.add(extents_of(face.landed)) { shapes.push(face.landed) }
+  }
+
+  all = extents_of(shapes.flat_map(shape => shape))
+  (xs, ys) = (all[Int(Axis.vertical)], all[Int(Axis.horizontal)])
+  origin = Point { x: xs.low, y: ys.low }
+  Silhouette { shapes, origin, width: xs.high - xs.low, height: ys.high - ys.low }
+}
+
+// Lengths are multiplied by `zoom`, and a pixel is then `pixel` long. One of the two is 1, so that
+// pixels line up with the grid.
+data Scale { zoom: Int, pixel: Int }
+
+fn Silhouette.zoomed(self, point: Point, scale: Scale) -> Point {
+  Point { x: (point.x - @origin.x) * scale.zoom, y: (point.y - @origin.y) * scale.zoom }
+}
+
+// Draws the silhouette in block characters, with an X at each of the marks.
+pub fn Silhouette.draw(self, marks: [Point]) -> Text {
+  side = max(@width, @height)
+  scale = Scale { zoom: max(max_pixels / side, 1), pixel: side.ceil_div(max_pixels) }
+  columns = (@width * scale.zoom).ceil_div(scale.pixel)
+  rows = (@height * scale.zoom).ceil_div(scale.pixel)
+
+  var filled = Set<Point>()
+  for shape in @shapes {
+    fill(edit filled, extents_of(shape.map(corner => @zoomed(corner, scale))), scale.pixel)
+  }
+
+  // A mark on the far side of the box belongs to the last pixel.
+  marked = Set.of(marks.map(mark => {
+    at = @zoomed(mark, scale)
+    (min(at.x / scale.pixel, columns - 1), min(at.y / scale.pixel, rows - 1) / 2)
+  }))
+
+  var text = ""
+  for y in 0..rows by 2 {
+    var line = "  "
+    for x in 0..columns {
+      glyph = block(filled.has(Point { x, y }), filled.has(Point { x, y: y + 1 }))
+      line.add(if marked.has((x, y / 2)) { "X" } else { glyph })
+    }
+
+    text.add("{line.trim_end()}\n")
+  }
+
+  text
+}
+
+// Fills every pixel that the shape covers any part of, so that a thin flap never vanishes.
+fn fill(edit filled: Set<Point>, shape: [Extent], pixel: Int) {
+  (xs, ys) = (shape[Int(Axis.vertical)], shape[Int(Axis.horizontal)])
+  for y in ys.low / pixel..ys.high.ceil_div(pixel) {
+    for x in xs.low / pixel..xs.high.ceil_div(pixel) {
+      if filled.has(Point { x, y }) { continue }
+
+      square = [(0, 0), (1, 0), (1, 1), (0, 1)].map(((dx, dy)) => Point {
+        x: (x + dx) * pixel,
+        y: (y + dy) * pixel,
+      })
+
+      if overlap(shape, extents_of(square)) { filled.add(Point { x, y }) }
+    }
+  }
+}
+
+fn overlap(a: [Extent], b: [Extent]) -> Bool {
+  Axis.all.all(
+    axis => a[Int(axis)].low < b[Int(axis)].high and b[Int(axis)].low < a[Int(axis)].high
+  )
+}
+
+table block(has_top: Bool, has_bottom: Bool) -> Str {
+  true  | true  => "█"
+  true  | false => "▀"
+  false | true  => "▄"
+  false | false => " "
+}
