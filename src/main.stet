@@ -5,6 +5,7 @@ import system
 import ./analysis { Analysis }
 import ./mesh
 import ./pattern
+import ./picture
 import ./report
 
 // Checks a grid-based crease pattern. FILE may be - for standard input. It has a line such as
@@ -14,6 +15,7 @@ type Command =
   | check(file: cli.FileOrDash)     // report the troublesome points
   | complete(file: cli.FileOrDash)  // print the design with its missing directions filled in
   | faces(file: cli.FileOrDash)     // list where each face lands
+  | draw(file: cli.FileOrDash)      // print the sheet and its silhouette as an SVG picture
 
 Command is cli.Cli
 
@@ -45,7 +47,7 @@ fn analyze(design: Str) -> Analysis {
 
 fn Command.file(self) -> cli.FileOrDash {
   match self {
-    :check(file) | :complete(file) | :faces(file) => file
+    :check(file) | :complete(file) | :faces(file) | :draw(file) => file
   }
 }
 
@@ -56,6 +58,7 @@ fn run(command: Command) -> u8 {
     :check(_) => report.check(found)
     :complete(_) => report.completed(design, found)
     :faces(_) => report.faces(found)
+    :draw(_) => picture.svg(found)
   }
 
   io.with_stdout(add => add(output)) catch e {

@@ -116,6 +116,13 @@ test "faces land despite wrong directions, but not despite wrong angles" with sc
   })
 }
 
+test "draw prints a picture" with scenarios {
+  with_tool(() => {
+    expect run_command("draw letter.txt")
+      == CommandResult { stdout: picture.svg(analyze(letter)), stderr: all_pass }
+  })
+}
+
 fn refusal(message: Str) -> CommandResult {
   CommandResult { exit_code: 2, stderr: "creases: {message}\n" }
 }

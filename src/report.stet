@@ -83,7 +83,7 @@ fn spaced(points: [Point]) -> Text { points.map(point => point.text()).join(" ")
 // Sums up a run whose output goes to a file or to another program.
 pub fn summary(analysis: Analysis) -> Text { "{verdict(analysis)} {caveat}" }
 
-fn verdict(analysis: Analysis) -> Text {
+pub fn verdict(analysis: Analysis) -> Text {
   if analysis.troubles.is_empty() { return "Every meeting passes the local tests." }
   count = analysis.troubles.sum(trouble => trouble.vertices().size)
   trouble = "Trouble at {count.with_noun("point", "points")}."

@@ -1,0 +1,162 @@
+// Draws the sheet and its silhouette side by side, as SVG.
+import markup
+import ./analysis { Analysis }
+import ./folding { Folded }
+import ./grid { Point, in_squares }
+import ./pattern { Direction }
+import ./report
+import ./silhouette { Silhouette }
+
+// These are in pixels. Each drawing is scaled to fit a square panel.
+const panel_side = 480.0
+const panel_top = 64.0
+const sheet_panel_left = 40.0
+const folded_panel_left = 580.0
+const smallest_ruled_square = 8.0
+
+// Maps a box on the grid to the middle of a panel. `scale` is the pixels in half a square.
+data View { origin: Point, left: F64, top: F64, scale: F64 }
+
+fn View.fitting(origin: Point, width: Int, height: Int, panel_left: F64) -> View {
+  scale = panel_side / F64(max(width, height))
+  left = panel_left + (panel_side - F64(width) * scale) / 2.0
+  top = panel_top + (panel_side - F64(height) * scale) / 2.0
+  View { origin, left, top, scale }
+}
+
+fn View.x(self, point: Point) -> Text { pixels(@left + F64(point.x - @origin.x) * @scale) }
+fn View.y(self, point: Point) -> Text { pixels(@top + F64(point.y - @origin.y) * @scale) }
+
+fn View.points(self, points: [Point]) -> Text {
+  points.map(point => "{@x(point)},{@y(point)}").join(" ")
+}
+
+fn pixels(length: F64) -> Text { length.to_fixed(2).without_trailing_zeros() }
+
+table color_of(direction: Direction?) -> Str {
+  some(:mountain) => "#c62f3e"
+  some(:valley)   => "#1f66c1"
+  none            => "#8a8a8a"
+}
+
+pub fn svg(analysis: Analysis) -> Text {
+  folded_panel: Html = if analysis.folded is some(folded) {
+    draw_folded(analysis, folded)
+  } else {
+    "<text x='820' y='304' text-anchor='middle'>{report.no_folded_position}</text>"
+  }
+
+  page: Html = """
+    <svg xmlns="http://www.w3.org/2000/svg" viewBox="0 0 1100 670" width="1100" height="670"
+    font-family="sans-serif" font-size="14" fill="#222" stroke-linejoin="round">
+    <rect width="1100" height="670" fill="#fff"/>
+    {draw_sheet(analysis)}
+    {folded_panel}
+    {draw_legend()}
+    <text x="40" y="622" font-weight="bold">{report.verdict(analysis)}</text>
+    <text x="40" y="646">{report.caveat}</text>
+    </svg>
+
+    """
+  page.xml()
+}
+
+fn draw_sheet(analysis: Analysis) -> Html {
+  mesh = analysis.mesh
+  sheet = mesh.sheet
+  view = View.fitting(Point { x: 0, y: 0 }, sheet.width, sheet.height, sheet_panel_left)
+
+  var rules = List<Html>()
+  if 2.0 * view.scale >= smallest_ruled_square {
+    for x in 2..sheet.width by 2 {
+      rules.push(draw_rule(view, Point { x, y: 0 }, Point { x, y: sheet.height }))
+    }
+
+    for y in 2..sheet.height by 2 {
+      rules.push(draw_rule(view, Point { x: 0, y }, Point { x: sheet.width, y }))
+    }
+  }
+
+  var creases = List<Html>()
+  for id, crease in mesh.creases {
+    ends = view.points([mesh.vertices[crease.from].at, mesh.vertices[crease.to].at])
+    direction = analysis.directions[id]
+    creases.push(draw_crease(ends, direction, crease.given is none and direction is not none))
+  }
+
+  // Lines get thinner as a design gets busier, so that they don't run together.
+  line_width = (60.0 / F64(mesh.creases.size + 1).sqrt()).clamp(0.3, 2.5)
+  size = "{in_squares(sheet.width)} by {in_squares(sheet.height)}"
+  """
+    <text x="280" y="40" text-anchor="middle" font-size="18">Sheet, {size}</text>
+    <polygon points="{view.points(sheet.corners())}" fill="#fffbf0"/>
+    <g stroke="#e6dfcc">{rules}</g>
+    <polygon points="{view.points(sheet.corners())}" fill="none" stroke="#222" stroke-width="1.5"/>
+    <g stroke-width="{pixels(line_width)}">{creases}</g>
+    {draw_marks(analysis, view, vertex => mesh.vertices[vertex].at)}
+    """
+}
+
+fn draw_rule(view: View, from: Point, to: Point) -> Html {
+  "<polyline points='{view.points([from, to])}'/>\n"
+}
+
+fn draw_crease(ends: Str, direction: Direction?, is_filled_in: Bool) -> Html {
+  if is_filled_in {
+    "<polyline points='{ends}' stroke='{color_of(direction)}' stroke-dasharray='6 3'/>\n"
+  } else {
+    "<polyline points='{ends}' stroke='{color_of(direction)}'/>\n"
+  }
+}
+
+// The order of the layers isn't known, so every face's outline shows through the others.
+fn draw_folded(analysis: Analysis, folded: Folded) -> Html {
+  paper = Silhouette.of(folded.faces)
+  view = View.fitting(paper.origin, paper.width, paper.height, folded_panel_left)
+  var shapes = List<Html>()
+  for shape in paper.shapes { shapes.push("<polygon points='{view.points(shape)}'/>\n") }
+
+  size = "{in_squares(paper.width)} by {in_squares(paper.height)}"
+  """
+    <text x="820" y="40" text-anchor="middle" font-size="18">Folded, {size}</text>
+    <g fill="#f3dfae" stroke="#4a3b1c" stroke-width="4">{shapes}</g>
+    <g fill="#f3dfae">{shapes}</g>
+    <g fill="#b9821f" fill-opacity="0.12" stroke="#4a3b1c" stroke-opacity="0.35">{shapes}</g>
+    {draw_marks(analysis, view, vertex => analysis.landing_of(folded, vertex))}
+    """
+}
+
+// A viewer shows a mark's title when it's pointed at.
+fn draw_marks(analysis: Analysis, view: View, place_of: fn(Size) -> Point) -> List<Html> {
+  var marks = List<Html>()
+  for trouble in analysis.troubles {
+    for vertex in trouble.vertices() {
+      at = place_of(vertex)
+      title = "{analysis.mesh.vertices[vertex].at}: {report.explain(trouble)}"
+      marks.push(draw_mark(view.x(at), view.y(at), title))
+    }
+  }
+
+  marks
+}
+
+fn draw_mark(x: Str, y: Str, title: Str) -> Html {
+  """
+    <circle cx="{x}" cy="{y}" r="8" fill="#ffd500" fill-opacity="0.7" stroke="#111"
+    stroke-width="2"><title>{title}</title></circle>
+
+    """
+}
+
+fn draw_legend() -> Html {
+  """
+    <g stroke-width="2.5">
+    {draw_crease("40,580 70,580", :mountain, false)}<text x="78" y="585">mountain</text>
+    {draw_crease("170,580 200,580", :valley, false)}<text x="208" y="585">valley</text>
+    {draw_crease("280,576 313,576", :mountain, true)}
+    {draw_crease("280,584 313,584", :valley, true)}<text x="321" y="585">filled in</text>
+    {draw_crease("400,580 430,580", none, false)}<text x="438" y="585">left unmarked</text>
+    </g>
+    {draw_mark("570", "580", "trouble")}<text x="586" y="585">troublesome point</text>
+    """
+}
