@@ -17,6 +17,8 @@ pub data Analysis {
 }
 
 pub fn analyze(design: Str) -> Analysis {
+  claim if succeeds { completion.keeps_given(result.mesh, result.directions) }
+
   split = mesh.split(pattern.parse(design))
   Completion { directions, troubles } = completion.complete(split)
   folded = if troubles.any(trouble => trouble.is_in_angles()) {

@@ -9,13 +9,16 @@ import ./wiring { Spoke, Wiring }
 // `directions` has an item for each crease.
 pub data Completion { directions: List<Direction?>, troubles: List<Trouble> }
 
+// No direction that the designer supplied has been changed.
+pub spec fn keeps_given(mesh: Mesh, directions: [Direction?]) -> Bool {
+  directions.size == mesh.creases.size and every id, crease in mesh.creases {
+    if crease.given is not none { directions[id] == crease.given }
+  }
+}
+
 // One troublesome point doesn't stop the rest of the sheet from being filled in.
 pub fn complete(mesh: Mesh) -> Completion {
-  // A direction that the designer supplied is never changed.
-  claim result.directions.size == mesh.creases.size
-  claim every id, crease in mesh.creases {
-    if crease.given is not none { result.directions[id] == crease.given }
-  }
+  claim keeps_given(mesh, result.directions)
 
   given = mesh.creases.map(crease => crease.given)
   var troubles = meetings.find_troubles(mesh, given)

@@ -1,12 +1,55 @@
 // Reflects each face into its folded position.
 import ./faces { Faces, Hinge }
 import ./grid { Point }
-import ./placement { Placement, unmoved }
+import ./placement { Placement, Spot, is_folded_over, mirrored, spot_of, unmoved }
 
 // `landed` has the position of each corner in `outline`, once the sheet is folded.
 pub data FoldedFace { outline: List<Point>, placement: Placement, landed: List<Point> }
 
-pub data Folded { faces: List<FoldedFace>, hinges: List<Hinge> }
+pub type Folded { pub readonly faces: List<FoldedFace>, hinges: List<Hinge> }
+  // The faces on the two sides of every crease are folded over it.
+  claim every hinge in @hinges {
+    hinge.left < @faces.size
+      and hinge.right < @faces.size
+      and is_joined(@faces[hinge.left].placement, hinge, @faces[hinge.right].placement)
+  }
+  // A face's corners land where its placement puts them.
+  claim every face in @faces {
+    face.landed.size == face.outline.size and every i in 0..face.outline.size {
+      spot_of(face.landed[i]) == face.placement.moves(spot_of(face.outline[i]))
+    }
+  }
+
+spec fn is_joined(left: Placement, hinge: Hinge, right: Placement) -> Bool {
+  is_folded_over(left, hinge.line, right) and is_folded_over(right, hinge.line, left)
+}
+
+// Whether crossing these creases in turn, each in either direction, leads from one face to another.
+spec fn is_route(route: [Hinge], from: Int, to: Int) -> Bool {
+  last = route.last() else return from == to
+  before = route[..route.size - 1]
+  (to == last.right and is_route(before, from, last.left))
+    or (to == last.left and is_route(before, from, last.right))
+}
+
+// Reflects a spot of the route's last face in each crease on the way back to its first.
+spec fn folded_along(route: [Hinge], spot: Spot) -> Spot {
+  last = route.last() else return spot
+  folded_along(route[..route.size - 1], mirrored(last.line, spot))
+}
+
+// Whichever route is taken to a face, folding along it puts the face where it's said to land.
+pub proof fn every_route_agrees(folded: Folded, route: [Hinge], from: Size, to: Size, spot: Spot) {
+  require from < folded.faces.size, to < folded.faces.size
+  require is_route(route, from, to), every hinge in route { folded.hinges.has(hinge) }
+  claim folded.faces[to].placement.moves(spot)
+    == folded.faces[from].placement.moves(folded_along(route, spot))
+
+  if route.last() is some(last) {
+    previous = if to == last.right { last.left } else { last.right }
+    every_route_agrees(folded, route[..route.size - 1], from, previous, mirrored(last.line, spot))
+  }
+}
 
 // Takes a point on this crease of the mesh.
 pub fn Folded.landing_of(self, crease: Size, point: Point) -> Point {
@@ -15,6 +58,12 @@ pub fn Folded.landing_of(self, crease: Size, point: Point) -> Point {
 
 // Returns none if two routes across the sheet would put a face in different positions.
 pub fn fold(faces: Faces) -> Folded? {
+  claim if result is some(folded) {
+    folded.hinges == faces.hinges
+      and folded.faces.size == faces.outlines.size
+      and every i in 0..faces.outlines.size { folded.faces[i].outline == faces.outlines[i] }
+  }
+
   placements = try place(faces.outlines.size, faces.hinges)
   folded = List.filled_by(faces.outlines.size, face => {
     (outline, placement) = (faces.outlines[face], placements[face])
@@ -25,6 +74,16 @@ pub fn fold(faces: Faces) -> Folded? {
 }
 
 fn place(face_count: Size, hinges: [Hinge]) -> List<Placement>? {
+  claim if result is some(placed) {
+    every hinge in hinges {
+      hinge.left < placed.size
+        and hinge.right < placed.size
+        and is_joined(placed[hinge.left], hinge, placed[hinge.right])
+    }
+  }
+
+  claim if result is some(placed) { placed.size == face_count }
+
   placements = spread(face_count, hinges)
   for hinge in hinges {
     if placements[hinge.right] != placements[hinge.left].across(hinge.line) { return none }

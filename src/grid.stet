@@ -64,6 +64,7 @@ pub fn Line.point_at(self, position: Int) -> Point {
 // Returns the position on this line where the other crosses it.
 pub fn Line.crossing(self, other: Line) -> Int {
   require @axis != other.axis, @offset % 2 == 0, other.offset % 2 == 0
+  claim if @point_at(result) returns point { other.axis.offset(point) == other.offset }
 
   at_zero = other.axis.offset(@point_at(0))
   per_step = other.axis.offset(@point_at(1)) - at_zero

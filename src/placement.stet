@@ -12,7 +12,52 @@ pub const unmoved = Placement {
   shift: Point { x: 0, y: 0 },
 }
 
+// Any point of the plane, for claims.
+pub spec data Spot { x: Int, y: Int }
+
+pub spec fn spot_of(point: Point) -> Spot { Spot { x: point.x, y: point.y } }
+
+pub spec fn Placement.moves(self, spot: Spot) -> Spot {
+  (x, y) = if @swaps { (spot.y, spot.x) } else { (spot.x, spot.y) }
+  Spot {
+    x: @shift.x + if @negates_x { -x } else { x },
+    y: @shift.y + if @negates_y { -y } else { y },
+  }
+}
+
+pub spec fn mirrored(line: Line, spot: Spot) -> Spot {
+  match line.axis {
+    :horizontal => Spot { x: spot.x, y: 2 * line.offset - spot.y }
+    :vertical => Spot { x: 2 * line.offset - spot.x, y: spot.y }
+    :falling => Spot { x: spot.y + line.offset, y: spot.x - line.offset }
+    :rising => Spot { x: line.offset - spot.y, y: line.offset - spot.x }
+  }
+}
+
+// Whether the paper at `far` is the paper at `near`, folded over along the line.
+pub spec fn is_folded_over(near: Placement, line: Line, far: Placement) -> Bool {
+  every spot: Spot { far.moves(spot) == near.moves(mirrored(line, spot)) }
+}
+
+spec fn squared_distance(a: Spot, b: Spot) -> Int {
+  (a.x - b.x) * (a.x - b.x) + (a.y - b.y) * (a.y - b.y)
+}
+
+pub proof fn paper_is_not_stretched(placement: Placement, a: Spot, b: Spot) {
+  claim squared_distance(placement.moves(a), placement.moves(b)) == squared_distance(a, b)
+}
+
+// The faces on the two sides of a crease put each point of it in the same place.
+pub proof fn paper_is_not_torn(near: Placement, line: Line, far: Placement, point: Point) {
+  require is_folded_over(near, line, far)
+  claim if line.axis.offset(point) == line.offset {
+    near.moves(spot_of(point)) == far.moves(spot_of(point))
+  }
+}
+
 pub fn Placement.apply(self, point: Point) -> Point {
+  claim spot_of(result) == @moves(spot_of(point))
+
   (x, y) = if @swaps { (point.y, point.x) } else { (point.x, point.y) }
   Point {
     x: @shift.x + if @negates_x { -x } else { x },
@@ -25,6 +70,9 @@ pub fn Placement.is_turned_over(self) -> Bool { @swaps != (@negates_x != @negate
 
 // Returns the placement of the face on the other side of a crease along this line.
 pub fn Placement.across(self, line: Line) -> Placement {
+  claim is_folded_over(self, line, result) and is_folded_over(result, line, self)
+  claim result.is_turned_over() != @is_turned_over()
+
   mirror = reflection_in(line)
   Placement {
     swaps: @swaps != mirror.swaps,

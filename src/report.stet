@@ -11,6 +11,8 @@ pub const caveat = "Passing the local tests doesn't prove that the layers can't 
 pub const no_folded_position = "The faces have no folded position until the angles are mended."
 
 pub fn check(analysis: Analysis) -> Text {
+  claim result.ends_with("{caveat}\n")
+
   mesh = analysis.mesh
   meeting_count = mesh.vertices.count(vertex => not mesh.sheet.is_on_edge(vertex.at))
   var text = "Sheet     {in_squares(mesh.sheet.width)} by {in_squares(mesh.sheet.height)}\n"
@@ -81,7 +83,11 @@ pub fn faces(analysis: Analysis) -> Text {
 fn spaced(points: [Point]) -> Text { points.map(point => point.text()).join(" ") }
 
 // Sums up a run whose output goes to a file or to another program.
-pub fn summary(analysis: Analysis) -> Text { "{verdict(analysis)} {caveat}" }
+pub fn summary(analysis: Analysis) -> Text {
+  claim result.ends_with(caveat)
+
+  "{verdict(analysis)} {caveat}"
+}
 
 pub fn verdict(analysis: Analysis) -> Text {
   if analysis.troubles.is_empty() { return "Every meeting passes the local tests." }
