@@ -62,10 +62,20 @@ fn can_finish(star: [Ray], degrees: [Int], chosen: [Wedge]) -> Bool {
   })
 }
 
+// How many more mountains there are than valleys.
+spec fn excess(wedges: [Wedge]) -> Int {
+  wedges.sum(wedge => if wedge.direction == :mountain { 1 } else { -1 })
+}
+
 // A smallest wedge that lies between a mountain and a valley can be pleated away, which leaves a
 // narrower cone. The paper folds flat just when that ends with a cone that's folded in half.
 fn folds_flat(take wedges: List<Wedge>) -> Bool {
+  // No point passes unless it obeys Maekawa's theorem.
+  claim if result { excess(old wedges).abs() == 2 }
+
   while wedges.size > 2 {
+    invariant excess(wedges) == excess(old wedges)
+
     at = find_pleat(wedges) else return false
     wedges = without_pleat(wedges, at)
   }
@@ -74,6 +84,10 @@ fn folds_flat(take wedges: List<Wedge>) -> Bool {
 }
 
 fn find_pleat(wedges: [Wedge]) -> Size? {
+  claim if result is some(at) {
+    at < wedges.size and wedges[at].direction != wedges[(at + 1) % wedges.size].direction
+  }
+
   for at, wedge in wedges {
     next = wedges[(at + 1) % wedges.size]
     is_smallest = wedges.all(other => wedge.degrees <= other.degrees)
@@ -86,6 +100,9 @@ fn find_pleat(wedges: [Wedge]) -> Size? {
 // Merges the wedge at `at` with its two neighbors.
 fn without_pleat(wedges: [Wedge], at: Size) -> List<Wedge> {
   require at < wedges.size, wedges.size > 2
+  claim if wedges[at].direction != wedges[(at + 1) % wedges.size].direction {
+    excess(result) == excess(wedges)
+  }
 
   first = if at == 0 { wedges.size - 1 } else { at - 1 }
   ring = wedges[first..] + wedges[..first]
