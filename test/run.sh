@@ -1,0 +1,53 @@
+#!/bin/sh
+# Runs the built program, $PROGRAM, on large designs. It starts in an empty folder.
+set -eu
+
+# Runs the program, saves what it prints in the files out and err, and checks its exit code.
+expect_exit() {
+  expected_code=$1
+  shift
+  code=0
+  "$PROGRAM" "$@" > out 2> err || code=$?
+  if [ "$code" != "$expected_code" ]; then
+    echo "$*: expected exit code $expected_code, but got $code: $(cat err)"
+    exit 1
+  fi
+}
+
+expect_line() {
+  grep -qxF -- "$1" out || { echo "expected the line '$1', but got: $(head -c 2000 out)"; exit 1; }
+}
+
+# Every line and diagonal of a 200 by 200 grid, all unmarked.
+awk -v n=200 'BEGIN {
+  print "sheet", n, n
+  for (i = 1; i < n; i++) printf "? %d,0 %d,%d\n? 0,%d %d,%d\n", i, i, n, i, n, i
+  for (i = 0; i < n; i++) {
+    printf "? %d,0 %d,%d\n? 0,%d %d,%d\n", i, n, n - i, i, n - i, n
+    printf "? 0,%d %d,0\n? %d,%d %d,%d\n", i + 1, i + 1, i, n, n, i
+  }
+}' > dense
+
+expect_exit 0 complete dense
+mv out completed
+expect_exit 0 check - < completed
+expect_line 'Creases   239600 (239600 supplied, 0 filled in, 0 left unmarked)'
+expect_line 'Folded    1 by 0.5'
+expect_exit 0 faces dense
+[ "$(wc -l < out)" -eq 160000 ]
+expect_exit 0 draw dense
+expect_line '</svg>'
+
+# The largest sheet, with its diagonals all folded the same way.
+n=1000000000
+printf 'sheet %s %s\nM 0,0 %s,%s\nM 0,%s %s,0\n' $n $n $n $n $n $n > huge
+for command in complete faces draw check; do expect_exit 1 $command huge; done
+expect_line 'Folded    1000000000 by 500000000'
+expect_line '500000000,500000000: 4 mountains and 0 valleys meet, but the counts must differ by 2'
+
+# Output that can't be written isn't taken for a pass.
+if [ -w /dev/full ]; then
+  code=0
+  "$PROGRAM" complete dense > /dev/full 2> err || code=$?
+  [ "$code" -eq 3 ]
+fi
