@@ -58,10 +58,9 @@ pub fn Silhouette.draw(self, marks: [Point]) -> Text {
     fill(edit filled, extents_of(shape.map(corner => @zoomed(corner, scale))), scale.pixel)
   }
 
-  // A mark on the far side of the box belongs to the last pixel.
   marked = Set.of(marks.map(mark => {
-    at = @zoomed(mark, scale)
-    (min(at.x / scale.pixel, columns - 1), min(at.y / scale.pixel, rows - 1) / 2)
+    pixel = pixel_at(filled, @zoomed(mark, scale), scale.pixel)
+    (pixel.x, pixel.y / 2)
   }))
 
   var text = ""
@@ -93,6 +92,16 @@ fn fill(edit filled: Set<Point>, shape: [Extent], pixel: Int) {
       if overlap(shape, extents_of(square)) { filled.add(Point { x, y }) }
     }
   }
+}
+
+// A point on the silhouette's edge can touch empty pixels too, and this returns one that's filled.
+fn pixel_at(filled: Set<Point>, at: Point, pixel: Int) -> Point {
+  touching = [(0, 0), (1, 0), (0, 1), (1, 1)].map(((dx, dy)) => Point {
+    x: (at.x - dx).floor_div(pixel),
+    y: (at.y - dy).floor_div(pixel),
+  })
+
+  touching.first_where(each => filled.has(each)) else panic("every mark is on the paper")
 }
 
 fn overlap(a: [Extent], b: [Extent]) -> Bool {

@@ -25,6 +25,23 @@ test "a strip that's folded around a corner is drawn with its marks" {
   ]
 }
 
+test "a mark on an edge is drawn on the paper, and not beside it" {
+  shape = Silhouette.of(faces_of("sheet 19 4\nV 12,0 16,4"))
+  expect shape.draw([Point { x: 2, y: 8 }]).lines()[3].starts_with("  ██X█")
+}
+
+test "every corner of every face can be marked, at any scale" (seed: u32, scale: u16) {
+  var rng = random.new(seed)
+  factor = Int(scale) + 1
+  lines = samples.sound_lines(edit rng, 4, "?").map(line => {
+    from = Point { x: line.from.x * factor, y: line.from.y * factor }
+    samples.Written { ..line, from, length: line.length * factor }
+  })
+
+  faces = faces_of(samples.design_of(4 * factor, 4 * factor, lines))
+  expect Silhouette.of(faces).draw(faces.flat_map(face => face.landed)).contains("X")
+}
+
 test "a very thin strip doesn't vanish" {
   expect Silhouette.of(faces_of("sheet 1000000000 1")).draw([]) == "  {"▀".repeat(32)}\n"
 }
