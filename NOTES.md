@@ -16,3 +16,20 @@
 5. I'm not sent after trouble that isn't there: if some choice for my unmarked creases lets every
    point pass, one is found.
 6. The folded paper is neither torn nor stretched.
+
+## Other rules that a user would notice
+- Each piece of an unmarked crease, from one meeting to the next, gets its own direction.
+- Where several choices of directions pass, one is taken, and it's the same on every run. A crease
+  that nothing constrains becomes a valley.
+- Where a marked crease overlaps an unmarked one, the mark holds. A mountain that overlaps a valley
+  is refused, and so is a crease along the sheet's edge.
+- Points on the sheet's edge aren't tested, since the paper doesn't have to close up around them.
+- Points that can each pass, but not all together, are reported as a group. It may not be the
+  smallest such group.
+- Trouble doesn't stop the rest of the sheet from being filled in. A crease stays unmarked only if
+  it ends at a troublesome point and at no sound meeting.
+- The face that starts the sheet's top edge is held still, and folded positions are relative to it.
+- Wrong directions don't affect where faces land, so such a design still has a silhouette.
+- The terminal's drawing fills a pixel if paper covers any part of it.
+- A side of the sheet is at most 1,000,000,000 squares, which keeps the arithmetic exact.
+- `complete`, `faces` and `draw` print their verdict on standard error.

@@ -1,3 +1,72 @@
 # Crease Pattern Checker
 
-`creases` checks a grid-based paper folding design. SPEC.md describes it.
+`creases` checks a paper folding design that's drawn on a grid. It splits the creases where they
+cross, tests whether the paper around each meeting can fold flat, fills in missing fold directions,
+and works out where each face lands. It looks at one point at a time, so **passing doesn't prove
+that the layers can't collide.**
+
+## Running it
+Build it with `stet build`, which writes tmp/main.
+
+    tmp/main check designs/trapped.txt          # the troublesome points, and the silhouette
+    tmp/main complete designs/waterbomb.txt     # the design, with its missing directions added
+    tmp/main faces designs/waterbomb.txt        # each face's side, corners and folded corners
+    tmp/main draw designs/windmill.txt > tmp/windmill.svg
+
+A file of `-` is standard input. The exit code is 0 if every meeting passes, 1 if there's trouble,
+2 if the input can't be used, and 3 if output was lost.
+
+A design gives the sheet's width and height in squares, and then a crease on each line:
+
+    sheet 4 4
+    M 0,0 4,4    # a mountain, from the top left corner to the bottom right
+    M 0,4 4,0
+    V 0,2 2,2    # a valley
+    ? 2,2 4,2    # unmarked
+
+A crease follows a line of the grid, or runs at 45°. It ends at corners of squares, or at centers
+such as `1.5,2.5`. `check` draws that design, and would put an X at each troublesome point:
+
+    Sheet     4 by 4
+    Creases   6 (5 supplied, 1 filled in, 0 left unmarked)
+    Meetings  1
+    Faces     6
+    Folded    4 by 2
+
+      ▀██████████████████████████████▀
+        ▀██████████████████████████▀
+          ▀██████████████████████▀
+            ▀██████████████████▀
+              ▀██████████████▀
+                ▀██████████▀
+                  ▀██████▀
+                    ▀██▀
+
+    Every meeting passes the local tests.
+    Passing the local tests doesn't prove that the layers can't collide.
+
+A 128 by 128 grid with every line and diagonal unmarked takes about 0.1 s. One of 500 by 500, with
+1.5 million creases, takes 2.5 s and 1.2 GB.
+
+## How sure it is
+**Proved**
+- Filling in never changes a supplied direction, and `complete` prints your text unchanged before
+  what it adds. Reading the marks, keeping them through splitting, and the added lines are only
+  tested.
+- A face is never stretched, and reflecting it over a crease leaves that crease in place.
+- The report of `check`, and the summary that the other commands print, end with the warning about
+  layers. That it's printed, and that it's in the picture, is only tested.
+- The wedge test passes no point unless its mountains and valleys differ by two.
+
+**Checked on every run**
+- The faces on the two sides of every crease are mirror images over it. It's proved that no folded
+  position is given without that check, and that it makes every route give a face the same position.
+  Finding the faces, and which of them meet at a crease, is only tested.
+- After filling in, every meeting that isn't reported passes the wedge test.
+
+**Only tested**
+- The wedge test agrees with trying every order of layers, for all 65,535 ways that marked and
+  unmarked creases can meet at a point.
+- Reported trouble is real: on small random designs, an exhaustive search finds no directions that
+  avoid it.
+- Splitting and folded positions agree with slow models, and the drawings match examples.
