@@ -21,10 +21,10 @@ pub fn analyze(design: Str) -> Analysis {
 
   split = mesh.split(pattern.parse(design))
   Completion { directions, troubles } = completion.complete(split)
-  folded = if troubles.any(trouble => trouble.is_in_angles()) {
-    none
-  } else {
+  folded = if meetings.have_sound_angles(split) {
     some(folding.fold(faces.trace(split)) else panic("sound angles make all routes agree"))
+  } else {
+    none
   }
 
   Analysis { mesh: split, directions, troubles, folded }

@@ -1,5 +1,6 @@
 // Finds the faces that the creases cut the sheet into.
 import ./grid { Heading, Line, Point, turned }
+import ./meetings
 import ./mesh { Mesh }
 import ./pattern { Sheet }
 
@@ -10,9 +11,11 @@ pub data Hinge { line: Line, left: Size, right: Size }
 // of those first corners, and there's a hinge for each of the mesh's creases.
 pub data Faces { outlines: List<List<Point>>, hinges: List<Hinge> }
 
-// Every meeting's angles have to be sound. No wedge is then over 180°, so every face is convex, and
-// none has a hole that a walk around its outline would miss.
 pub fn trace(mesh: Mesh) -> Faces {
+  // No wedge is then over 180°, so every face is convex, and none has a hole that a walk around its
+  // outline would miss.
+  require meetings.have_sound_angles(mesh)
+
   var tracer = Tracer {
     mesh,
     next_on_edge: link_edge(mesh),

@@ -15,8 +15,6 @@ pub fn Trouble.vertices(self) -> List<Size> {
   }
 }
 
-pub fn Trouble.is_in_angles(self) -> Bool { self is :alone(_, flaw) and flaw.is_in_angles() }
-
 // Only the vertices inside the sheet are tested. On its edge the paper doesn't have to close up,
 // and wedges that are multiples of 45° then fold in any directions.
 pub fn is_meeting(mesh: Mesh, vertex: Size) -> Bool {
@@ -45,4 +43,14 @@ pub fn find_troubles(mesh: Mesh, directions: [Direction?]) -> List<Trouble> {
   }
 
   troubles
+}
+
+pub fn have_sound_angles(mesh: Mesh) -> Bool {
+  given = mesh.creases.map(crease => crease.given)
+  for vertex in 0..mesh.vertices.size {
+    if not is_meeting(mesh, vertex) { continue }
+    if star.flaw_in_angles(star_at(mesh, given, vertex)) is not none { return false }
+  }
+
+  true
 }

@@ -16,12 +16,6 @@ pub type Flaw =
   // Every choice for the unmarked creases fails.
   | no_choice
 
-// A flaw in the angles can't be mended by any directions, and leaves no folded position.
-pub table Flaw.is_in_angles(self) -> Bool {
-  :loose_end or :odd_count(_) or :uneven_wedges(_)  => true
-  :unbalanced(_, _) or :trapped_wedge or :no_choice => false
-}
-
 // The paper from a crease to the next one clockwise. `direction` is the first crease's.
 data Wedge { degrees: Int, direction: Direction }
 
@@ -33,8 +27,8 @@ pub fn angles(star: [Ray]) -> List<Int> {
   })
 }
 
-// Returns none if the star folds flat, with some choice for its unmarked creases.
-pub fn flaw(star: [Ray]) -> Flaw? {
+// A flaw in the angles can't be mended by any directions, and leaves no folded position.
+pub fn flaw_in_angles(star: [Ray]) -> Flaw? {
   require not star.is_empty()
 
   if star.size == 1 { return :loose_end }
@@ -43,9 +37,13 @@ pub fn flaw(star: [Ray]) -> Flaw? {
   degrees = angles(star)
   var alternate = 0
   for i in 0..star.size by 2 { alternate += degrees[i] }
-  if alternate != 180 { return :uneven_wedges(alternate) }
+  if alternate == 180 { none } else { :uneven_wedges(alternate) }
+}
 
-  if can_finish(star, degrees, []) { return none }
+// Returns none if the star folds flat, with some choice for its unmarked creases.
+pub fn flaw(star: [Ray]) -> Flaw? {
+  if flaw_in_angles(star) is some(found) { return found }
+  if can_finish(star, angles(star), []) { return none }
   if star.any(ray => ray.direction is none) { return :no_choice }
 
   mountains = star.count(ray => ray.direction == :mountain)
