@@ -56,13 +56,17 @@ A 128 by 128 grid with every line and diagonal unmarked takes about 0.1 s. One o
 - A face is never stretched, and reflecting it over a crease leaves that crease in place.
 - The report of `check`, and the summary that the other commands print, end with the warning about
   layers. That it's printed, and that it's in the picture, is only tested.
-- The wedge test passes no point unless its mountains and valleys differ by two.
+- A point inside the sheet whose creases are all marked is reported unless its mountains and valleys
+  differ by two.
+- A crease is only left unmarked if it ends at a point that's reported.
 
 **Checked on every run**
 - The faces on the two sides of every crease are mirror images over it. It's proved that no folded
   position is given without that check, and that it makes every route give a face the same position.
   Finding the faces, and which of them meet at a crease, is only tested.
-- After filling in, every meeting that isn't reported passes the wedge test.
+- After filling in, every meeting that isn't reported has all its directions, and passes the wedge
+  test. It's proved that nothing is reported without that check, and that the meeting's mountains
+  and valleys then differ by two.
 
 **Only tested**
 - The wedge test agrees with trying every order of layers, for all 65,535 ways that marked and

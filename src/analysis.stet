@@ -17,7 +17,11 @@ pub data Analysis {
 }
 
 pub fn analyze(design: Str) -> Analysis {
-  claim if succeeds { completion.keeps_given(result.mesh, result.directions) }
+  claim if succeeds {
+    completion.keeps_given(result.mesh, result.directions)
+      and completion.hides_no_trouble(result.mesh, result.directions, result.troubles)
+      and completion.fills_the_rest(result.mesh, result.directions, result.troubles)
+  }
 
   split = mesh.split(pattern.parse(design))
   Completion { directions, troubles } = completion.complete(split)

@@ -1,6 +1,6 @@
 // Fills in the directions of unmarked creases.
 import ./matching { Matching, NodeId }
-import ./meetings { Trouble, is_meeting, star_at }
+import ./meetings { Trouble, is_inside, is_meeting, is_reported, passes, star_at }
 import ./mesh { Crease, Mesh }
 import ./pattern { Direction }
 import ./star
@@ -16,9 +16,27 @@ pub spec fn keeps_given(mesh: Mesh, directions: [Direction?]) -> Bool {
   }
 }
 
+// Every point inside the sheet is reported, or passes.
+pub spec fn hides_no_trouble(mesh: Mesh, directions: [Direction?], troubles: [Trouble]) -> Bool {
+  every id, vertex in mesh.vertices {
+    if is_inside(mesh, vertex) { is_reported(troubles, id) or passes(mesh, directions, id) }
+  }
+}
+
+// A crease is only left unmarked if it ends at a point that's reported.
+pub spec fn fills_the_rest(mesh: Mesh, directions: [Direction?], troubles: [Trouble]) -> Bool {
+  directions.size == mesh.creases.size and every id, crease in mesh.creases {
+    if directions[id] is none {
+      is_reported(troubles, crease.from) or is_reported(troubles, crease.to)
+    }
+  }
+}
+
 // One troublesome point doesn't stop the rest of the sheet from being filled in.
 pub fn complete(mesh: Mesh) -> Completion {
   claim keeps_given(mesh, result.directions)
+  claim hides_no_trouble(mesh, result.directions, result.troubles)
+  claim fills_the_rest(mesh, result.directions, result.troubles)
 
   given = mesh.creases.map(crease => crease.given)
   var troubles = meetings.find_troubles(mesh, given)
@@ -40,9 +58,21 @@ pub fn complete(mesh: Mesh) -> Completion {
 }
 
 fn troubled_vertices(mesh: Mesh, troubles: [Trouble]) -> List<Bool> {
+  claim result.size == mesh.vertices.size
+  claim every id in 0..result.size { result[id] == is_reported(troubles, id) }
+
   var is_troubled = List.filled(mesh.vertices.size, false)
-  for trouble in troubles {
-    for vertex in trouble.vertices() { is_troubled[vertex] = true }
+  for at, trouble in troubles {
+    invariant every id in 0..is_troubled.size { is_troubled[id] == is_reported(troubles[..at], id) }
+
+    vertices = trouble.vertices()
+    for done, vertex in vertices {
+      invariant every id in 0..is_troubled.size {
+        is_troubled[id] == (is_reported(troubles[..at], id) or vertices[..done].has(id))
+      }
+
+      is_troubled[vertex] = true
+    }
   }
 
   is_troubled
@@ -60,6 +90,12 @@ fn is_stranded(mesh: Mesh, is_troubled: [Bool], crease: Crease) -> Bool {
 
 // The solver only proposes directions, and the local test has the last word.
 fn the_rest_pass(mesh: Mesh, directions: [Direction?], is_troubled: [Bool]) -> Bool {
+  claim if result and is_troubled.size == mesh.vertices.size {
+    every id, vertex in mesh.vertices {
+      if is_inside(mesh, vertex) { is_troubled[id] or passes(mesh, directions, id) }
+    }
+  }
+
   for vertex in 0..mesh.vertices.size {
     if not must_pass(mesh, is_troubled, vertex) { continue }
 

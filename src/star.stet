@@ -40,8 +40,19 @@ pub fn flaw_in_angles(star: [Ray]) -> Flaw? {
   if alternate == 180 { none } else { :uneven_wedges(alternate) }
 }
 
+// How many more mountains there are than valleys.
+pub spec fn excess_of(star: [Ray]) -> Int { star.sum(ray => weight(ray.direction)) }
+
+pub spec fn weight(direction: Direction?) -> Int {
+  if direction == :mountain { 1 } else if direction == :valley { -1 } else { 0 }
+}
+
 // Returns none if the star folds flat, with some choice for its unmarked creases.
 pub fn flaw(star: [Ray]) -> Flaw? {
+  claim if result is none and every ray in star { ray.direction is not none } {
+    excess_of(star).abs() == 2
+  }
+
   if flaw_in_angles(star) is some(found) { return found }
   if can_finish(star, angles(star), []) { return none }
   if star.any(ray => ray.direction is none) { return :no_choice }
@@ -53,6 +64,10 @@ pub fn flaw(star: [Ray]) -> Flaw? {
 
 // Tries each direction that's open to the rays after those that are `chosen`.
 fn can_finish(star: [Ray], degrees: [Int], chosen: [Wedge]) -> Bool {
+  claim if result and chosen.size <= star.size and every ray in star { ray.direction is not none } {
+    (excess(chosen) + excess_of(star[chosen.size..])).abs() == 2
+  }
+
   ray = star.get(chosen.size) else return folds_flat(chosen)
   Direction.all.any(direction => {
     (ray.direction is none or ray.direction == direction)
