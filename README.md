@@ -53,6 +53,7 @@ A 128 by 128 grid with every line and diagonal unmarked takes about 0.1 s. One o
 - Filling in never changes a supplied direction, and `complete` prints your text unchanged before
   what it adds. Reading the marks, keeping them through splitting, and the added lines are only
   tested.
+- The first face is held still, and the routes cross one hinge for each crease, along its line.
 - A face is never stretched, and reflecting it over a crease leaves that crease in place.
 - The report of `check`, and the summary that the other commands print, end with the warning about
   layers. That it's printed, and that it's in the picture, is only tested.
@@ -65,7 +66,7 @@ A 128 by 128 grid with every line and diagonal unmarked takes about 0.1 s. One o
   position is given without that check, and that it makes every route give a face the same position.
   Finding the faces, and which of them meet at a crease, is only tested.
 - After filling in, every meeting that isn't reported has all its directions, and passes the wedge
-  test. It's proved that nothing is reported without that check, and that the meeting's mountains
+  test. It's proved that no verdict is given without that check, and that the meeting's mountains
   and valleys then differ by two.
 
 **Only tested**

@@ -23,6 +23,10 @@ pub fn analyze(design: Str) -> Analysis {
       and completion.fills_the_rest(result.mesh, result.directions, result.troubles)
   }
 
+  claim if succeeds and result.folded is some(folded) {
+    faces.follows_creases(folded.hinges, result.mesh)
+  }
+
   split = mesh.split(pattern.parse(design))
   Completion { directions, troubles } = completion.complete(split)
   folded = if meetings.have_sound_angles(split) {

@@ -11,10 +11,17 @@ pub data Hinge { line: Line, left: Size, right: Size }
 // of those first corners, and there's a hinge for each of the mesh's creases.
 pub data Faces { outlines: List<List<Point>>, hinges: List<Hinge> }
 
+// There's a hinge for each crease, along the same line, and no other.
+pub spec fn follows_creases(hinges: [Hinge], mesh: Mesh) -> Bool {
+  hinges.size == mesh.creases.size
+    and every id, crease in mesh.creases { hinges[id].line == crease.line }
+}
+
 pub fn trace(mesh: Mesh) -> Faces {
   // No wedge is then over 180°, so every face is convex, and none has a hole that a walk around its
   // outline would miss.
   require meetings.have_sound_angles(mesh)
+  claim follows_creases(result.hinges, mesh)
 
   var tracer = Tracer {
     mesh,

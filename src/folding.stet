@@ -6,13 +6,15 @@ import ./placement { Placement, Spot, is_folded_over, mirrored, spot_of, unmoved
 // `landed` has the position of each corner in `outline`, once the sheet is folded.
 pub data FoldedFace { outline: List<Point>, placement: Placement, landed: List<Point> }
 
-pub type Folded { pub readonly faces: List<FoldedFace>, hinges: List<Hinge> }
+pub type Folded { pub readonly faces: List<FoldedFace>, pub readonly hinges: List<Hinge> }
   // The faces on the two sides of every crease are folded over it.
   claim every hinge in @hinges {
     hinge.left < @faces.size
       and hinge.right < @faces.size
       and is_joined(@faces[hinge.left].placement, hinge, @faces[hinge.right].placement)
   }
+  // The first face is held still.
+  claim @faces.size > 0 and @faces[0].placement == unmoved
   // A face's corners land where its placement puts them.
   claim every face in @faces {
     face.landed.size == face.outline.size and every i in 0..face.outline.size {
@@ -82,7 +84,7 @@ fn place(face_count: Size, hinges: [Hinge]) -> List<Placement>? {
     }
   }
 
-  claim if result is some(placed) { placed.size == face_count }
+  claim if result is some(placed) { placed.size == face_count > 0 and placed[0] == unmoved }
 
   placements = spread(face_count, hinges)
   for hinge in hinges {
@@ -94,6 +96,8 @@ fn place(face_count: Size, hinges: [Hinge]) -> List<Placement>? {
 
 // Holds the first face still, and places each other one by the first route that reaches it.
 fn spread(face_count: Size, hinges: [Hinge]) -> List<Placement> {
+  claim result.size == face_count > 0 and result[0] == unmoved
+
   var hinges_of = List.filled(face_count, List<Size>())
   for id, hinge in hinges {
     hinges_of[hinge.left].push(id)
@@ -104,7 +108,11 @@ fn spread(face_count: Size, hinges: [Hinge]) -> List<Placement> {
   var waiting: List<(Size, Placement)> = [(0, unmoved)]
   placements[0] = unmoved
   while waiting.pop() is some((face, placement)) {
+    invariant placements[0] == unmoved
+
     for id in hinges_of[face] {
+      invariant placements[0] == unmoved
+
       hinge = hinges[id]
       neighbor = if hinge.left == face { hinge.right } else { hinge.left }
       if placements[neighbor] is not none { continue }
