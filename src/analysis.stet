@@ -5,7 +5,7 @@ import ./folding { Folded }
 import ./grid { Point }
 import ./meetings { Trouble }
 import ./mesh { Mesh }
-import ./pattern { Direction }
+import ./pattern { Direction, Stroke }
 
 pub data Analysis {
   mesh: Mesh,
@@ -16,7 +16,25 @@ pub data Analysis {
   folded: Folded?,
 }
 
+// Wherever the designer marked a direction, the creases end up with that direction.
+pub spec fn Analysis.keeps_marks(self, strokes: [Stroke]) -> Bool {
+  @directions.size == @mesh.creases.size and every stroke in strokes {
+    every id, crease in @mesh.creases {
+      if stroke.direction is not none and @mesh.span_of(crease).overlaps(crease.line, stroke) {
+        @directions[id] == stroke.direction
+      }
+    }
+  }
+}
+
 pub fn analyze(design: Str) -> Analysis {
+  claim if succeeds {
+    pattern.parse(design) returns written
+      and result.mesh.sheet == written.sheet
+      and result.mesh.is_as_written(written.strokes)
+      and result.keeps_marks(written.strokes)
+  }
+
   claim if succeeds {
     completion.keeps_given(result.mesh, result.directions)
       and completion.hides_no_trouble(result.mesh, result.directions, result.troubles)

@@ -44,6 +44,15 @@ pub fn Axis.position(self, point: Point) -> Int {
 // Lines have no ends. One with an even offset runs through corners of the grid's squares.
 pub data Line { axis: Axis, offset: Int }
 
+pub spec fn Line.has(self, point: Point) -> Bool {
+  match @axis {
+    :horizontal => point.y == @offset
+    :falling => point.x == @offset + point.y
+    :vertical => point.x == @offset
+    :rising => point.x == @offset - point.y
+  }
+}
+
 // Returns none if the points are neither in a row, in a column nor on a diagonal.
 pub fn Line.through(a: Point, b: Point) -> Line? {
   axis = try Axis.all.first_where(axis => axis.offset(a) == axis.offset(b))
