@@ -50,9 +50,9 @@ A 128 by 128 grid with every line and diagonal unmarked takes about 0.1 s. One o
 
 ## How sure it is
 **Proved**
-- Splitting and filling in never change a supplied direction, lose no part of a crease, and make up
-  no crease or mark. `complete` prints your text unchanged before what it adds. Reading the marks,
-  and the added lines, are only tested.
+- Reading, splitting and filling in never change a supplied direction, lose no part of a crease, and
+  make up no crease or mark. `complete` prints your text unchanged before what it adds. The added
+  lines are only tested.
 - The first face is held still, and the routes cross one hinge for each crease, along its line.
 - A face is never stretched, and reflecting it over a crease leaves that crease in place.
 - The report of `check`, and the summary that the other commands print, end with the warning about

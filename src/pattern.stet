@@ -1,5 +1,6 @@
 // Reads a design as its designer wrote it.
 import ./grid { Line, Point }
+import ./notation { halves_in, point_in, spells_crease, spells_mark, words_in }
 
 // A longer side could overflow the arithmetic. The work doesn't grow with the sheet's size.
 const max_squares = 1_000_000_000
@@ -44,9 +45,30 @@ pub table Mistake | message: Str {
 
 pub data InvalidLine { line_number: Int, mistake: Mistake }
 
+// Each stroke is what its line says, and each line that says anything has a stroke, or is the
+// sheet's.
+pub spec fn are_written_in(strokes: [Stroke], lines: [Str]) -> Bool {
+  every stroke in strokes {
+    lines.get(stroke.line_number - 1) is some(line)
+      and spells_crease(words_in(line), stroke.direction, stroke.line, stroke.start, stroke.end)
+  }
+    and every index, line in lines {
+      if words_in(line).first() is some(word) and word != "sheet" {
+        any stroke in strokes { stroke.line_number == index + 1 }
+      }
+    }
+}
+
 pub fn parse(text: Str) -> Pattern {
+  claim if succeeds {
+    are_written_in(result.strokes, text.trim_prefix("\u{feff}").lines())
+  }
+
+  lines = text.trim_prefix("\u{feff}").lines()
   var sheet: Sheet? = none, strokes = List<Stroke>()
-  for index, line in text.trim_prefix("\u{feff}").lines() {
+  for index, line in lines {
+    invariant are_written_in(strokes, lines[..index])
+
     line_number = index + 1
     words = line.cut('#').0.words().list()
     if words.is_empty() { continue }
@@ -77,6 +99,17 @@ fn parse_side(word: Str) -> Int {
 }
 
 fn parse_stroke(words: [Str], sheet: Sheet, line_number: Int) -> Stroke {
+  claim if succeeds {
+    result.line_number == line_number
+      and spells_crease(
+        words.map(word => word.bytes),
+        result.direction,
+        result.line,
+        result.start,
+        result.end,
+      )
+  }
+
   [mark, first, second] = words else fail Mistake.bad_crease
   direction = parse_direction(mark)
   a = parse_point(first, sheet)
@@ -95,6 +128,8 @@ fn parse_stroke(words: [Str], sheet: Sheet, line_number: Int) -> Stroke {
 }
 
 fn parse_direction(word: Str) -> Direction? {
+  claim if succeeds { spells_mark(word, result) }
+
   match word {
     "M" | "m" => :mountain
     "V" | "v" => :valley
@@ -104,6 +139,8 @@ fn parse_direction(word: Str) -> Direction? {
 }
 
 fn parse_point(word: Str, sheet: Sheet) -> Point {
+  claim if succeeds { point_in(word) == (result.x, result.y) }
+
   (x, some(y)) = word.cut(',') else fail Mistake.bad_point
   point = Point { x: parse_coordinate(x), y: parse_coordinate(y) }
   if point.x % 2 != point.y % 2 { fail Mistake.bad_point }
@@ -112,6 +149,8 @@ fn parse_point(word: Str, sheet: Sheet) -> Point {
 }
 
 fn parse_coordinate(word: Str) -> Int {
+  claim if succeeds { halves_in(word) == result }
+
   (whole, half) = if word.strip_suffix(".5") is some(before) { (before, 1) } else { (word, 0) }
   squares = whole.to_int() else fail Mistake.bad_point
   if whole.starts_with("-") or squares > max_squares { fail Mistake.off_sheet }

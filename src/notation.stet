@@ -1,0 +1,50 @@
+// What the words of a design mean. This is only for claims, about the code that reads a design and
+// the code that adds to one.
+import ./grid { Line }
+import ./pattern { Direction }
+
+// A comment runs from # to the end of the line.
+pub spec fn words_in(line: [u8]) -> List<List<u8>> { line.cut('#').0.word_list() }
+
+// How many half squares a word such as 2 or -1.5 stands for.
+pub spec fn halves_in(word: [u8]) -> Int? {
+  if not word.ends_with(".5") { return 2 * (try parsed_int(word)) }
+  2 * (try parsed_int(word[..word.size - 2])) + if word.starts_with("-") { -1 } else { 1 }
+}
+
+pub spec fn point_in(word: [u8]) -> (Int, Int)? {
+  (x, y) = word.cut(',')
+  (try halves_in(x), try halves_in(try y))
+}
+
+spec fn point_on(line: Line, position: Int) -> (Int, Int) {
+  match line.axis {
+    :horizontal => (position, line.offset)
+    :falling => (line.offset + position, position)
+    :vertical => (line.offset, position)
+    :rising => (line.offset - position, position)
+  }
+}
+
+pub spec fn spells_mark(word: [u8], direction: Direction?) -> Bool {
+  match direction {
+    some(:mountain) => word == "M" or word == "m"
+    some(:valley) => word == "V" or word == "v"
+    none => word == "?"
+  }
+}
+
+// The words are this direction's mark, and then the stretch's two ends in either order.
+pub spec fn spells_crease(
+  words: [List<u8>],
+  direction: Direction?,
+  line: Line,
+  start: Int,
+  end: Int,
+) -> Bool {
+  [mark, first, second] = words else return false
+  (a, b) = (point_on(line, start), point_on(line, end))
+  spells_mark(mark, direction)
+    and ((point_in(first) == a and point_in(second) == b)
+      or (point_in(first) == b and point_in(second) == a))
+}
