@@ -51,8 +51,9 @@ A 128 by 128 grid with every line and diagonal unmarked takes about 0.1 s. One o
 ## How sure it is
 **Proved**
 - Reading, splitting and filling in never change a supplied direction, lose no part of a crease, and
-  make up no crease or mark. `complete` prints your text unchanged before what it adds. The added
-  lines are only tested.
+  make up no crease or mark.
+- `complete` keeps your text unchanged, and adds just a line for each direction that it filled in.
+  No added line lies over a crease that you marked.
 - The first face is held still, and the routes cross one hinge for each crease, along its line.
 - A face is never stretched, and reflecting it over a crease leaves that crease in place.
 - The report of `check`, and the summary that the other commands print, end with the warning about

@@ -1,18 +1,25 @@
 // Points and lines of the grid. Lengths count half squares, so that the center of a square, where
 // its diagonals cross, has whole coordinates and all the geometry is exact.
+import ./notation { halves_in, is_word, point_in }
 
 // x runs to the right, and y runs down, from the sheet's top left corner.
 pub data Point { x: Int, y: Int }
 
 // Writes a length in squares, as the designer does.
 pub fn in_squares(halves: Int) -> Text {
+  claim halves_in(result) == halves and is_word(result) and not result.has(',')
+
   sign = if halves < 0 { "-" } else { "" }
   half = if halves % 2 == 0 { "" } else { ".5" }
   "{sign}{halves.abs() / 2}{half}"
 }
 
 pub Point is Shown {
-  fn text(self) -> Text { "{in_squares(@x)},{in_squares(@y)}" }
+  fn text(self) -> Text {
+    claim point_in(result) == (@x, @y) and is_word(result)
+
+    "{in_squares(@x)},{in_squares(@y)}"
+  }
 }
 
 // A way to leave a point, in steps of 45° clockwise from east.

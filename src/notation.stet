@@ -6,6 +6,11 @@ import ./pattern { Direction }
 // A comment runs from # to the end of the line.
 pub spec fn words_in(line: [u8]) -> List<List<u8>> { line.cut('#').0.word_list() }
 
+// It has no white space, and starts no comment.
+pub spec fn is_word(text: [u8]) -> Bool {
+  text.size > 0 and every byte in text { byte > ' ' and byte != '#' }
+}
+
 // How many half squares a word such as 2 or -1.5 stands for.
 pub spec fn halves_in(word: [u8]) -> Int? {
   if not word.ends_with(".5") { return 2 * (try parsed_int(word)) }
@@ -47,4 +52,19 @@ pub spec fn spells_crease(
   spells_mark(mark, direction)
     and ((point_in(first) == a and point_in(second) == b)
       or (point_in(first) == b and point_in(second) == a))
+}
+
+pub proof fn words_read_back(a: [u8], b: [u8], c: [u8]) {
+  require is_word(a), is_word(b), is_word(c)
+  claim words_in(a + " " + b + " " + c) == [a, b, c]
+}
+
+pub proof fn line_reads_back(before: [u8], line: [u8]) {
+  require before.size == 0 or before.ends_with("\n"), every byte in line { byte >= ' ' }
+  claim (before + line + "\n").line_list() == before.line_list() + [line]
+}
+
+pub proof fn lines_join(before: [u8], after: [u8]) {
+  require before.size == 0 or before.ends_with("\n")
+  claim (before + after).line_list() == before.line_list() + after.line_list()
 }

@@ -3,6 +3,8 @@ import ./analysis { Analysis }
 import ./folding { Folded }
 import ./grid { Point, in_squares }
 import ./meetings { Trouble }
+import ./notation { spells_crease, words_in }
+import ./pattern { Direction, Stroke }
 import ./silhouette { Silhouette }
 import ./star { Flaw }
 
@@ -49,23 +51,95 @@ fn count_creases(analysis: Analysis) -> Text {
   "{total} ({supplied} supplied, {total - supplied - left} filled in, {left} left unmarked)"
 }
 
+// The line gives this crease the direction that was filled in, where the designer marked none.
+spec fn fills_in(line: [u8], analysis: Analysis, id: Int) -> Bool {
+  crease = analysis.mesh.creases.get(id) else return false
+  span = analysis.mesh.span_of(crease)
+  crease.given is none
+    and analysis.directions.get(id) is some(some(direction))
+    and spells_crease(words_in(line), direction, crease.line, span.start, span.end)
+}
+
+// There's a line for each direction that was filled in, and no other line says anything.
+spec fn lists_filled_in(lines: [List<u8>], analysis: Analysis, crease_count: Int) -> Bool {
+  every line in lines {
+    words_in(line).size == 0 or any id in 0..crease_count { fills_in(line, analysis, id) }
+  }
+    and every id in 0..crease_count {
+      if analysis.mesh.creases.get(id) is some(crease)
+          and crease.given is none
+          and analysis.directions.get(id) is some(some(_)) {
+        any line in lines { fills_in(line, analysis, id) }
+      }
+    }
+}
+
 // Returns the design as it was written, followed by a line for each direction that was filled in.
 // It reads back with those directions, since a mark holds over an unmarked crease.
 pub fn completed(design: Str, analysis: Analysis) -> Text {
   claim result.starts_with(design)
+  claim lists_filled_in(
+    result.bytes[design.size..].line_list(),
+    analysis,
+    analysis.mesh.creases.size,
+  )
+  claim result == design or (result[design.size] == '\n' and result.contains(caveat))
+
+  added = filled_in_lines(analysis)
+  if added.is_empty() { return design }
+  gap = if design.ends_with("\n") { "\n" } else { "\n\n" }
+  spec heading = gap.bytes + "# Filled in. " + caveat + "\n"
+  proof notation.lines_join(heading, added)
+  prove every line in heading.line_list() { words_in(line).size == 0 }
+  design + "{gap}# Filled in. {caveat}\n{added}"
+}
+
+// However an added line is read, it doesn't lie over any part of a crease that the designer marked.
+pub proof fn added_lines_avoid_marks(design: Str, marked: Stroke, added: Stroke) {
+  claim if pattern.parse(design) returns written
+      and analysis.analyze(design) returns found
+      and completed(design, found) returns text {
+    every line in text.bytes[design.size..].line_list() {
+      if written.strokes.has(marked)
+          and marked.direction is not none
+          and spells_crease(words_in(line), added.direction, added.line, added.start, added.end) {
+        added.line != marked.line or added.end <= marked.start or marked.end <= added.start
+      }
+    }
+  }
+}
+
+fn filled_in_lines(analysis: Analysis) -> Text {
+  claim lists_filled_in(result.bytes.line_list(), analysis, analysis.mesh.creases.size)
 
   mesh = analysis.mesh
   var added = ""
   for id, crease in mesh.creases {
+    invariant added.is_empty() or added.ends_with("\n")
+    invariant lists_filled_in(added.bytes.line_list(), analysis, id)
+
     if crease.given is none and analysis.directions[id] is some(direction) {
       (from, to) = (mesh.vertices[crease.from].at, mesh.vertices[crease.to].at)
-      added.add("{direction.letter} {from} {to}\n")
+      line = line_for(direction, from, to)
+      proof notation.line_reads_back(added, line)
+      prove fills_in(line, analysis, id)
+      added.add("{line}\n")
     }
   }
 
-  if added.is_empty() { return design }
-  gap = if design.ends_with("\n") { "\n" } else { "\n\n" }
-  design + "{gap}# Filled in. {caveat}\n{added}"
+  added
+}
+
+fn line_for(direction: Direction, from: Point, to: Point) -> Text {
+  claim every byte in result.bytes { byte >= ' ' }
+  claim words_in(result) is [mark, first, second]
+    and notation.spells_mark(mark, direction)
+    and notation.point_in(first) == (from.x, from.y)
+    and notation.point_in(second) == (to.x, to.y)
+
+  (first, second) = (from.text(), to.text())
+  proof notation.words_read_back(direction.letter, first, second)
+  "{direction.letter} {first} {second}"
 }
 
 // Lists each face's corners on the flat sheet, and where the same corners land.
