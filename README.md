@@ -56,8 +56,8 @@ A 128 by 128 grid with every line and diagonal unmarked takes about 0.1 s. One o
   No added line lies over a crease that you marked.
 - The first face is held still, and the routes cross one hinge for each crease, along its line.
 - A face is never stretched, and reflecting it over a crease leaves that crease in place.
-- The report of `check`, and the summary that the other commands print, end with the warning about
-  layers. That it's printed, and that it's in the picture, is only tested.
+- Every command prints the warning about layers after its verdict, and exits with 0 just when no
+  point is reported. That the warning is in the picture is only tested.
 - A point inside the sheet whose creases are all marked is reported unless its mountains and valleys
   differ by two.
 - A crease is only left unmarked if it ends at a point that's reported.

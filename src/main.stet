@@ -52,6 +52,24 @@ fn Command.file(self) -> cli.FileOrDash {
 }
 
 fn run(command: Command) -> u8 {
+  // A verdict never goes out without the warning about layers.
+  claim if succeeds and result != output_lost {
+    if command is :check(_) {
+      io.printed() is some(text) and text.ends_with("{report.caveat}\n")
+    } else {
+      any tell(_, message) returned _ { message.ends_with(report.caveat) }
+    }
+  }
+
+  // The exit code and the completed design come from the analysis of the design that was read.
+  claim if succeeds and result != output_lost {
+    any read_design(_) returned design {
+      analysis.analyze(design) returns found
+        and (result == 0) == found.troubles.is_empty()
+        and if command is :complete(_) { io.printed() == report.completed(design, found).bytes }
+    }
+  }
+
   design = read_design(command.file())
   found = analyze(design)
   output = match command {
