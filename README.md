@@ -52,6 +52,8 @@ A 128 by 128 grid with every line and diagonal unmarked takes about 0.1 s. One o
 **Proved**
 - Reading, splitting and filling in never change a supplied direction, lose no part of a crease, and
   make up no crease or mark.
+- Once they're split, creases only meet at their ends, and each point is tested with just the creases
+  that end there.
 - `complete` keeps your text unchanged, and adds just a line for each direction that it filled in.
   No added line lies over a crease that you marked.
 - The first face is held still, and the routes cross one hinge for each crease, along its line.

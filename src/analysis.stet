@@ -32,6 +32,7 @@ pub fn analyze(design: Str) -> Analysis {
     pattern.parse(design) returns written
       and result.mesh.sheet == written.sheet
       and result.mesh.is_as_written(written.strokes)
+      and result.mesh.is_fully_split()
       and result.keeps_marks(written.strokes)
   }
 

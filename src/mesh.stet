@@ -27,6 +27,37 @@ pub type Mesh {
       and crease.to < @vertices.size
       and crease.line.has(@vertices[crease.to].at)
   }
+  // A vertex lists each crease that ends there, under the heading that it leaves by, and no other.
+  claim lists_creases(@vertices, @creases)
+  // No two vertices are at the same point.
+  claim are_apart(@vertices)
+
+spec fn Crease.leaves(self, vertex: Int, heading: Int) -> Bool {
+  (@from == vertex and heading == @line.axis.forward)
+    or (@to == vertex and heading == @line.axis.forward + 4)
+}
+
+spec fn lists_creases(vertices: [Vertex], creases: [Crease]) -> Bool {
+  every id, vertex in vertices {
+    every heading in 0..8 {
+      if vertex.creases[heading] is some(listed) {
+        listed < creases.size and creases[listed].leaves(id, heading)
+      }
+    }
+  }
+    and every id, crease in creases {
+      crease.from < vertices.size
+        and vertices[crease.from].creases[crease.line.axis.forward] == id
+        and crease.to < vertices.size
+        and vertices[crease.to].creases[crease.line.axis.forward + 4] == id
+    }
+}
+
+spec fn are_apart(vertices: [Vertex]) -> Bool {
+  every j in 0..vertices.size {
+    every i in 0..j { vertices[i].at != vertices[j].at }
+  }
+}
 
 // The designer marked the same stretch both ways, on these lines of the file.
 pub data Contradiction { mountain_line: Int, valley_line: Int }
@@ -67,6 +98,14 @@ pub spec fn Span.is_as_written(self, line: Line, strokes: [Stroke]) -> Bool {
     }
 }
 
+pub spec fn Span.reaches(self, line: Line, point: Point) -> Bool {
+  line.has(point) and @start <= line.axis.position(point) <= @end
+}
+
+pub spec fn Span.passes_through(self, line: Line, point: Point) -> Bool {
+  line.has(point) and @start < line.axis.position(point) < @end
+}
+
 // A step is the half square from a position to the next.
 pub spec fn Span.has_step(self, step: Int) -> Bool { @start <= step < @end }
 
@@ -95,12 +134,27 @@ pub spec fn Mesh.is_as_written(self, strokes: [Stroke]) -> Bool {
     }
 }
 
+// Creases only meet at their ends, so no meeting lacks a vertex.
+pub spec fn Mesh.is_fully_split(self) -> Bool {
+  every i, a in @creases {
+    every j, b in @creases {
+      every point: Point {
+        if @span_of(a).passes_through(a.line, point) and @span_of(b).reaches(b.line, point) {
+          i == j
+        }
+      }
+    }
+  }
+}
+
 // A line that has creases on it. Its spans are in order, and don't overlap.
 data Track { line: Line, spans: List<Span> }
 
 pub fn split(pattern: Pattern) -> Mesh {
   claim if succeeds {
-    result.sheet == pattern.sheet and result.is_as_written(pattern.strokes)
+    result.sheet == pattern.sheet
+      and result.is_as_written(pattern.strokes)
+      and result.is_fully_split()
   }
 
   claim if fails Contradiction(lines) { lines.is_in(pattern.strokes) }
@@ -111,60 +165,74 @@ pub fn split(pattern: Pattern) -> Mesh {
     every step in stroke.start..stroke.end { pieces_have_step(pieces, stroke.line, step) }
   }
 
+  proof pieces_only_meet_at_ends(pieces, tracks)
   join(pattern.sheet, pieces)
 }
 
 // Cuts each span wherever another meets it.
 fn cut_up(tracks: [Track]) -> List<(Line, Span)> {
-  proved require are_sorted(tracks)
-  proved require every track in tracks {
-    are_in_order(track.spans) and every span in track.spans { span.start < span.end }
-  }
-
+  proved require are_sorted(tracks) and every track in tracks { track.is_tidy() }
   claim every piece in result {
     any track in tracks { is_part_of(piece, track) }
   }
 
-  claim every track in tracks {
-    every span in track.spans { pieces_have_span(result, track.line, span) }
-  }
-
+  claim every track in tracks { pieces_cover(result, track.line, track.spans) }
   claim pieces_are_in_order(result)
+  claim every piece in result { is_uncrossed(piece, tracks) }
 
   var pieces = List<(Line, Span)>()
   for t, track in tracks {
-    invariant every each in tracks[..t] {
-      every span in each.spans { pieces_have_span(pieces, each.line, span) }
+    invariant every each in tracks[..t] { pieces_cover(pieces, each.line, each.spans) }
+    invariant pieces_are_in_order(pieces)
+    invariant every piece in pieces {
+      is_uncrossed(piece, tracks) and any each in tracks[..t] { is_part_of(piece, each) }
     }
 
-    for s, span in track.spans {
-      invariant every piece in pieces {
-        any each in tracks[..t + 1] { is_part_of(piece, each) }
-      }
-
-      invariant every each in tracks[..t] {
-        every done in each.spans { pieces_have_span(pieces, each.line, done) }
-      }
-
-      invariant if s < track.spans.size {
-        every piece in pieces { ends_by(piece, track.line, track.spans[s].start) }
-      }
-
-      cuts = cuts_in(track.line, span, tracks)
-      for i in 1..cuts.size {
-        invariant every done in track.spans[..s] { pieces_have_span(pieces, track.line, done) }
-        invariant every step in span.start..cuts[i - 1] {
-          pieces_have_step(pieces, track.line, step)
-        }
-
-        invariant every piece in pieces { ends_by(piece, track.line, cuts[i - 1]) }
-
-        pieces.push((track.line, Span { ..span, start: cuts[i - 1], end: cuts[i] }))
-      }
-    }
+    spec before = pieces
+    track.add_pieces(edit pieces, tracks)
+    prove every piece in before { pieces.has(piece) }
   }
 
   pieces
+}
+
+fn Track.add_pieces(self, edit pieces: List<(Line, Span)>, tracks: [Track]) {
+  proved require @is_tidy() and are_sorted(tracks) and every track in tracks { track.is_tidy() }
+  proved require pieces_are_in_order(pieces) and every piece in pieces { is_before(piece.0, @line) }
+  claim (old pieces).is_prefix_of(pieces) and pieces_are_in_order(pieces)
+  claim every piece in pieces[(old pieces).size..] {
+    is_part_of(piece, self) and is_uncrossed(piece, tracks)
+  }
+
+  claim pieces_cover(pieces, @line, @spans)
+
+  for s, span in @spans {
+    invariant (old pieces).is_prefix_of(pieces) and pieces_are_in_order(pieces)
+    invariant every piece in pieces[(old pieces).size..] {
+      is_part_of(piece, self) and is_uncrossed(piece, tracks)
+    }
+
+    invariant pieces_cover(pieces, @line, @spans[..s])
+    invariant if s < @spans.size {
+      every piece in pieces { ends_by(piece, @line, @spans[s].start) }
+    }
+
+    cuts = cuts_in(@line, span, tracks)
+    for i in 1..cuts.size {
+      invariant (old pieces).is_prefix_of(pieces) and pieces_are_in_order(pieces)
+      invariant every piece in pieces[(old pieces).size..] {
+        is_part_of(piece, self) and is_uncrossed(piece, tracks)
+      }
+
+      invariant pieces_cover(pieces, @line, @spans[..s])
+      invariant every step in span.start..cuts[i - 1] { pieces_have_step(pieces, @line, step) }
+      invariant every piece in pieces { ends_by(piece, @line, cuts[i - 1]) }
+
+      piece = (@line, Span { ..span, start: cuts[i - 1], end: cuts[i] })
+      prove is_part_of(piece, self) and is_uncrossed(piece, tracks)
+      pieces.push(piece)
+    }
+  }
 }
 
 fn sort_key(line: Line) -> (Int, Int) { (Int(line.axis), line.offset) }
@@ -286,6 +354,9 @@ fn spans_of(strokes: [Stroke]) -> List<Span> {
 }
 
 fn Track.covers(self, point: Point) -> Bool {
+  proved require @is_tidy()
+  claim if @line.has(point) { result == @reaches(point) }
+
   position = @line.axis.position(point)
   first_to_reach = @spans.partition_point(span => span.end < position)
   @spans.get(first_to_reach) is some(span) and span.start <= position
@@ -293,11 +364,17 @@ fn Track.covers(self, point: Point) -> Bool {
 
 // Returns the span's ends and the positions where other creases meet it, in order.
 fn cuts_in(line: Line, span: Span, tracks: [Track]) -> List<Int> {
-  proved require are_sorted(tracks) and span.start < span.end
+  proved require are_sorted(tracks) and every track in tracks { track.is_tidy() }
+  proved require span.start < span.end
+  claim every track in tracks { has_crossings(result, line, span, track) }
   claim is_rising(result) and result.first() == span.start and result.last() == span.end
 
   var cuts: List<Int> = [span.start, span.end]
-  for axis in Axis.all {
+  for done, axis in Axis.all {
+    invariant every track in tracks {
+      Int(track.line.axis) >= done or has_crossings(cuts, line, span, track)
+    }
+
     invariant cuts.has(span.start) and cuts.has(span.end)
     invariant every cut in cuts { span.start <= cut <= span.end }
 
@@ -308,9 +385,14 @@ fn cuts_in(line: Line, span: Span, tracks: [Track]) -> List<Int> {
     at_end = axis.offset(line.point_at(span.end))
     first = count_before(tracks, Line { axis, offset: min(at_start, at_end) })
     last = count_before(tracks, Line { axis, offset: max(at_start, at_end) + 1 })
-    for track in tracks[first..last] {
+
+    for tried, track in tracks[first..last] {
+      invariant every k in first..first + tried { has_crossings(cuts, line, span, tracks[k]) }
+
       position = line.crossing(track.line)
-      if track.covers(line.point_at(position)) { cuts.push(position) }
+      crossing = line.point_at(position)
+
+      if track.covers(crossing) { cuts.push(position) }
     }
   }
 
@@ -329,6 +411,8 @@ fn count_before(tracks: [Track], line: Line) -> Size {
 
 // Makes a vertex of each point where pieces end.
 fn join(sheet: Sheet, pieces: [(Line, Span)]) -> Mesh {
+  proved require pieces_are_in_order(pieces)
+    and every piece in pieces { piece.1.start < piece.1.end }
   claim result.sheet == sheet and result.creases.size == pieces.size
   claim every id, crease in result.creases { (crease.line, result.span_of(crease)) == pieces[id] }
 
@@ -338,10 +422,16 @@ fn join(sheet: Sheet, pieces: [(Line, Span)]) -> Mesh {
     ends.add(line.point_at(span.end))
   }
 
+  points = ends.keys().sorted_by(point => (point.y, point.x))
+  prove every j in 0..points.size {
+    every i in 0..j { points[i] != points[j] }
+  }
+
   var vertices = List<Vertex>(), ids = Map<Point, Size>()
-  for id, at in ends.keys().sorted_by(point => (point.y, point.x)) {
+  for id, at in points {
     invariant vertices.size == id
     invariant are_ids_of(ids, vertices)
+    invariant every k, vertex in vertices { vertex == Vertex { at: points[k], creases: [none; 8] } }
 
     vertices.push(Vertex { at, creases: [none; 8] })
     ids[at] = id
@@ -351,9 +441,14 @@ fn join(sheet: Sheet, pieces: [(Line, Span)]) -> Mesh {
   for id, (line, span) in pieces {
     invariant are_ids_of(ids, vertices) and creases.size == id
     invariant every k, crease in creases { joins(crease, vertices, pieces[k]) }
+    invariant lists_creases(vertices, creases) and are_apart(vertices)
 
     from = ids.get(line.point_at(span.start)) else panic("every end is a vertex")
     to = ids.get(line.point_at(span.end)) else panic("every end is a vertex")
+    prove every crease in creases {
+      if crease.line.axis == line.axis { crease.from != from and crease.to != to }
+    }
+
     vertices[from].creases[line.axis.forward] = id
     vertices[to].creases[turned(line.axis.forward, 4)] = id
     creases.push(Crease { line, from, to, given: span.given })

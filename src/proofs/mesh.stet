@@ -109,8 +109,10 @@ spec fn pieces_have_step(pieces: [(Line, Span)], line: Line, step: Int) -> Bool 
   any piece in pieces { piece.0 == line and piece.1.has_step(step) }
 }
 
-spec fn pieces_have_span(pieces: [(Line, Span)], line: Line, span: Span) -> Bool {
-  every step in span.start..span.end { pieces_have_step(pieces, line, step) }
+spec fn pieces_cover(pieces: [(Line, Span)], line: Line, spans: [Span]) -> Bool {
+  every span in spans {
+    every step in span.start..span.end { pieces_have_step(pieces, line, step) }
+  }
 }
 
 spec fn ends_by(piece: (Line, Span), line: Line, position: Int) -> Bool {
@@ -138,4 +140,42 @@ spec fn joins(crease: Crease, vertices: [Vertex], piece: (Line, Span)) -> Bool {
     and crease.given == piece.1.given
     and is_at(vertices, crease.from, piece.0, piece.1.start)
     and is_at(vertices, crease.to, piece.0, piece.1.end)
+}
+
+spec fn Track.is_tidy(self) -> Bool {
+  are_in_order(@spans) and every span in @spans { span.start < span.end }
+}
+
+spec fn Track.reaches(self, point: Point) -> Bool {
+  any span in @spans { span.reaches(@line, point) }
+}
+
+// There's a cut wherever the track meets the span from another axis.
+spec fn has_crossings(cuts: [Int], line: Line, span: Span, track: Track) -> Bool {
+  track.line.axis == line.axis or every point: Point {
+    if span.reaches(line, point) and track.reaches(point) { cuts.has(line.axis.position(point)) }
+  }
+}
+
+spec fn is_uncrossed(piece: (Line, Span), tracks: [Track]) -> Bool {
+  every track in tracks {
+    track.line.axis == piece.0.axis or every point: Point {
+      not (piece.1.passes_through(piece.0, point) and track.reaches(point))
+    }
+  }
+}
+
+proof fn pieces_only_meet_at_ends(pieces: [(Line, Span)], tracks: [Track]) {
+  require pieces_are_in_order(pieces)
+  require every piece in pieces {
+    is_uncrossed(piece, tracks) and any track in tracks { is_part_of(piece, track) }
+  }
+
+  claim every i, a in pieces {
+    every j, b in pieces {
+      every point: Point {
+        if a.1.passes_through(a.0, point) and b.1.reaches(b.0, point) { i == j }
+      }
+    }
+  }
 }
