@@ -56,7 +56,8 @@ A 128 by 128 grid with every line and diagonal unmarked takes about 0.1 s. One o
   that end there.
 - `complete` keeps your text unchanged, and adds just a line for each direction that it filled in.
   No added line lies over a crease that you marked.
-- The first face is held still, and the routes cross one hinge for each crease, along its line.
+- The first face is held still. The routes cross just one hinge for each crease, along its line, and
+  the crease lies on the outlines of both faces that the hinge joins.
 - A face is never stretched, and reflecting it over a crease leaves that crease in place.
 - Every command prints the warning about layers after its verdict, and exits with 0 just when no
   point is reported. That the warning is in the picture is only tested.
@@ -67,7 +68,8 @@ A 128 by 128 grid with every line and diagonal unmarked takes about 0.1 s. One o
 **Checked on every run**
 - The faces on the two sides of every crease are mirror images over it. It's proved that no folded
   position is given without that check, and that it makes every route give a face the same position.
-  Finding the faces, and which of them meet at a crease, is only tested.
+- An outline follows the sheet's edge in straight lines, and the first face starts the top edge. That
+  the faces tile the sheet is only tested.
 - After filling in, every meeting that isn't reported has all its directions, and passes the wedge
   test. It's proved that no verdict is given without that check, and that the meeting's mountains
   and valleys then differ by two.

@@ -6,6 +6,7 @@ import ./grid { Point }
 import ./meetings { Trouble }
 import ./mesh { Mesh }
 import ./pattern { Direction, Stroke }
+import ./placement { unmoved }
 
 pub data Analysis {
   mesh: Mesh,
@@ -43,7 +44,9 @@ pub fn analyze(design: Str) -> Analysis {
   }
 
   claim if succeeds and result.folded is some(folded) {
-    faces.follows_creases(folded.hinges, result.mesh)
+    faces.follows_creases(folded.hinges, folded.faces.map(face => face.outline), result.mesh)
+      and faces.starts_top_edge(folded.faces[0].outline)
+      and folded.faces[0].placement == unmoved
   }
 
   split = mesh.split(pattern.parse(design))

@@ -20,12 +20,14 @@ pub type Mesh {
   pub readonly vertices: List<Vertex>,
   pub readonly creases: List<Crease>,
 }
-  // A crease's ends are on its line.
+  // A crease's ends are on its line, and it runs forward.
   claim every crease in @creases {
     crease.from < @vertices.size
       and crease.line.has(@vertices[crease.from].at)
       and crease.to < @vertices.size
       and crease.line.has(@vertices[crease.to].at)
+      and crease.line.axis.position(@vertices[crease.from].at)
+        < crease.line.axis.position(@vertices[crease.to].at)
   }
   // A vertex lists each crease that ends there, under the heading that it leaves by, and no other.
   claim lists_creases(@vertices, @creases)
