@@ -1,6 +1,6 @@
 import random
 import ./pattern
-import ./samples { Written, step }
+import ./samples { marks_by_step, step }
 
 fn pieces_of(text: Str) -> List<Text> {
   mesh = split(pattern.parse(text))
@@ -29,20 +29,6 @@ test "opposite marks may touch, but not overlap" {
     mountain_line: 3,
     valley_line: 2,
   }
-}
-
-// The model walks each crease half a square at a time, and notes the marks on every step.
-fn marks_by_step(lines: [Written]) -> Map<(Point, Int), Set<Text>> {
-  var marks = Map<(Point, Int), Set<Text>>()
-  for line in lines {
-    for done in 0..line.length {
-      here = step(line.from, line.heading, done)
-      marks.get_or_insert((here, line.heading), Set()).add(line.mark)
-      marks.get_or_insert((step(here, line.heading), (line.heading + 4) % 8), Set()).add(line.mark)
-    }
-  }
-
-  marks
 }
 
 test "the mesh has just the steps that were written, with their marks" (seed: u32) {

@@ -9,6 +9,14 @@ pub fn step(from: Point, heading: Int, count: Int = 1) -> Point {
   Point { x: from.x + steps[heading].0 * count, y: from.y + steps[heading].1 * count }
 }
 
+pub fn heading_between(from: Point, to: Point) -> Int {
+  steps.find(((to.x - from.x).sign(), (to.y - from.y).sign())) else panic("the points differ")
+}
+
+pub fn scaled(point: Point, factor: Int) -> Point {
+  Point { x: point.x * factor, y: point.y * factor }
+}
+
 // One line of a design.
 pub data Written { mark: Text, from: Point, heading: Int, length: Int }
 
@@ -19,6 +27,20 @@ pub fn design_of(width: Int, height: Int, lines: [Written]) -> Text {
   }
 
   text
+}
+
+// Walks each crease half a square at a time, and notes the marks on every step.
+pub fn marks_by_step(lines: [Written]) -> Map<(Point, Int), Set<Text>> {
+  var marks = Map<(Point, Int), Set<Text>>()
+  for line in lines {
+    for done in 0..line.length {
+      here = step(line.from, line.heading, done)
+      marks.get_or_insert((here, line.heading), Set()).add(line.mark)
+      marks.get_or_insert((step(here, line.heading), (line.heading + 4) % 8), Set()).add(line.mark)
+    }
+  }
+
+  marks
 }
 
 // Returns creases that start and stop anywhere on a square sheet, and often cross and overlap.
@@ -50,8 +72,14 @@ fn has_sound_angles(headings: [Int]) -> Bool {
 }
 
 // Returns creases one square long, whose angles are sound at every point. It goes through the
-// grid's points in reading order, and picks the creases that lead on from each.
-pub fn sound_lines(edit rng: random.Rng, side: Int, marks: Str) -> List<Written> {
+// grid's points in reading order, and picks the creases that lead on from each. Of `sparseness`
+// picks, it keeps the one with the fewest.
+pub fn sound_lines(
+  edit rng: random.Rng,
+  side: Int,
+  marks: Str,
+  sparseness: Int = 1,
+) -> List<Written> {
   var lines = List<Written>(), arrivals = Set<(Point, Int)>()
   for y in 0..=side {
     for x in 0..=side {
@@ -61,7 +89,9 @@ pub fn sound_lines(edit rng: random.Rng, side: Int, marks: Str) -> List<Written>
       choices = List
         .filled_by(16, bits => [0, 1, 2, 3].filter(bit => ((bits >> bit) & 1) == 1))
         .filter(leaving => not is_inside or has_sound_angles(leaving + arriving))
-      for heading in choices[rng.below(choices.size)] {
+      var picks = List<List<Int>>()
+      for _ in 0..sparseness { picks.push(choices[rng.below(choices.size)]) }
+      for heading in picks.sorted_by(pick => pick.size)[0] {
         middle = step(from, heading)
         if not (0 < middle.x < 2 * side and 0 < middle.y < 2 * side) { continue }
 
@@ -73,6 +103,34 @@ pub fn sound_lines(edit rng: random.Rng, side: Int, marks: Str) -> List<Written>
   }
 
   lines
+}
+
+// A design whose sides are in squares.
+pub data Drawn { width: Int, height: Int, lines: List<Written> }
+
+// Writes the design on a sheet that's `factor` times as wide and as high.
+pub fn Drawn.text(self, factor: Int = 1) -> Text {
+  lines = @lines.map(line => Written {
+    ..line,
+    from: scaled(line.from, factor),
+    length: line.length * factor,
+  })
+
+  design_of(@width * factor, @height * factor, lines)
+}
+
+// Returns a design with sound angles, on a sheet of any shape up to 6 by 6. Its marks are random,
+// so it often has trouble.
+pub fn sound_design(edit rng: random.Rng) -> Drawn {
+  (width, height) = (1 + rng.below(6), 1 + rng.below(6))
+  marks = ["MV", "MV?", "MV??????"][rng.below(3)]
+  sparseness = [1, 4, 12][rng.below(3)]
+  lines = sound_lines(edit rng, 6, marks, sparseness).filter(line => {
+    middle = step(line.from, line.heading)
+    0 < middle.x < 2 * width and 0 < middle.y < 2 * height
+  })
+
+  Drawn { width, height, lines }
 }
 
 // A spot is a point that's measured in eighths of a square, so that it can lie between creases.
