@@ -79,4 +79,5 @@ A 128 by 128 grid with every line and diagonal unmarked takes about 0.1 s. One o
   unmarked creases can meet at a point.
 - Reported trouble is real: on small random designs, an exhaustive search finds no directions that
   avoid it.
-- Splitting and folded positions agree with slow models, and the drawings match examples.
+- Folded positions, the terminal's drawing and its marks agree with a slow model, on random designs.
+  The picture matches examples.

@@ -64,3 +64,11 @@ pub fn Folding.landing_of(self, point: Point) -> Point {
 
   panic("the point isn't on the sheet")
 }
+
+// Returns the top left and the bottom right of the box around the folded paper.
+pub fn Folding.bounds(self) -> (Point, Point) {
+  corners = @landings.values().flat_map(tile => tile.corners())
+  xs = corners.map(corner => corner.x).sorted()
+  ys = corners.map(corner => corner.y).sorted()
+  (Point { x: xs[0], y: ys[0] }, Point { x: xs[xs.size - 1], y: ys[ys.size - 1] })
+}
