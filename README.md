@@ -80,4 +80,4 @@ A 128 by 128 grid with every line and diagonal unmarked takes about 0.1 s. One o
 - Reported trouble is real: on small random designs, an exhaustive search finds no directions that
   avoid it.
 - Folded positions, the terminal's drawing and its marks agree with a slow model, on random designs.
-  The picture matches examples.
+  So do the picture's marks, and the colors of the creases that you marked.

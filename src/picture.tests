@@ -1,4 +1,7 @@
+import random
 import ./analysis
+import ./samples
+import ./tiles
 
 const trapped: [u8] = embed "../designs/trapped.txt"
 
@@ -28,4 +31,56 @@ test "with wrong angles, the point is marked and there's no silhouette" {
 
 test "a picture that passes carries the warning about layers" {
   expect picture_of("sheet 1 1").replace("&#39;", "'").contains(report.caveat)
+}
+
+// Returns what's between each `opening` and the next `closing`.
+fn parts_of(picture: Str, opening: Str, closing: Str) -> List<Text> {
+  picture.split_text(opening).list()[1..].map(rest => copy rest.cut_text(closing).0)
+}
+
+// Returns a point's pixels, if the box from `low` to `high` is centered in the panel at `left`.
+fn place(point: Point, low: Point, high: Point, left: Int) -> List<Text> {
+  side = max(high.x - low.x, high.y - low.y)
+  [(left, 2 * point.x - low.x - high.x), (64, 2 * point.y - low.y - high.y)].map(
+    ((edge, from_middle)) => {
+      (F64(edge + 240) + F64(240 * from_middle) / F64(side)).to_fixed(2).without_trailing_zeros()
+    }
+  )
+}
+
+test "the picture has each mark in its color, and each trouble where it lies and lands" (
+  seed: u32,
+) {
+  var rng = random.new(seed)
+  drawn = samples.sound_design(edit rng)
+  found = analysis.analyze(drawn.text())
+  picture = svg(found)
+  (origin, far) = (Point { x: 0, y: 0 }, Point { x: 2 * drawn.width, y: 2 * drawn.height })
+
+  // A crease that's one square long may be drawn whole, or in halves if another crosses it.
+  creases = parts_of(picture, "<polyline points='", "/>")
+  for line in drawn.lines {
+    color = match line.mark {
+      "M" => "#c62f3e"
+      "V" => "#1f66c1"
+      else => continue
+    }
+
+    [from, middle, to] = [0, 1, 2].map(
+      count => place(samples.step(line.from, line.heading, count), origin, far, 40).join(",")
+    ) else panic("there are three")
+    ways = [["{from} {to}"], ["{from} {middle}", "{middle} {to}"]]
+    expect ways.any(pieces => pieces.all(ends => creases.has("{ends}' stroke='{color}'")))
+  }
+
+  model = tiles.fold(drawn) else panic("the angles are sound")
+  (low, high) = model.bounds()
+  troubled =
+    found.troubles.flat_map(trouble => trouble.vertices()).map(id => found.mesh.vertices[id].at)
+  on_sheet = troubled.map(at => place(at, origin, far, 40))
+  on_silhouette = troubled.map(at => place(model.landing_of(at), low, high, 580))
+  in_legend: List<List<Text>> = [["570", "580"]]
+  expect parts_of(picture, `<circle cx="`, `" r=`)
+    == (on_sheet + on_silhouette + in_legend).map(at => at.join(`" cy="`))
+  expect picture.replace("&#39;", "'").contains(report.caveat)
 }
