@@ -99,3 +99,38 @@ test "marks are kept, reported trouble is real, and every other point can be sta
   // Both outcomes have to be common for this test to show much.
   expect passes > 200 and conflicts > 200
 }
+
+// An exhaustive search is too slow for a sheet of this size, so a way to fold it is found first.
+test "when marks are erased from a large design that passes, it's filled in again" {
+  set_time_limit(120s)
+  flat = stacking.flat_stars()
+  var rng = random.new(2), tried = 0
+  for round in 0..40 {
+    unmarked =
+      mesh_of(samples.design_of(12, 12, samples.sound_lines(edit rng, 12, "?", 1 + round % 2)))
+    known = complete(unmarked)
+    if not known.troubles.is_empty() { continue }
+
+    // Turning the paper over swaps every direction, so these aren't the ones that the solver
+    // prefers.
+    var design = "sheet 12 12\n"
+    for id, crease in unmarked.creases {
+      is_erased = rng.below(10) < 5 + round % 5
+      mark = if is_erased { "?" } else if known.directions[id] == :mountain { "V" } else { "M" }
+      design.add("{mark} {unmarked.vertices[crease.from].at} {unmarked.vertices[crease.to].at}\n")
+    }
+
+    split = mesh_of(design)
+    done = complete(split)
+    expect done.troubles == []
+    for id, vertex in split.vertices {
+      if 0 < vertex.at.x < 24 and 0 < vertex.at.y < 24 {
+        expect flat.has(marks_at(split, done.directions, id))
+      }
+    }
+
+    tried += 1
+  }
+
+  expect tried >= 20
+}
