@@ -49,35 +49,45 @@ A 128 by 128 grid with every line and diagonal unmarked takes about 0.1 s. One o
 1.5 million creases, takes 2.5 s and 1.2 GB.
 
 ## How sure it is
+The proofs cover runs that give a verdict. That a valid design is accepted, and never stops at one
+of the checks below, is only tested.
+
 **Proved**
-- Reading, splitting and filling in never change a supplied direction, lose no part of a crease, and
-  make up no crease or mark.
-- Once they're split, creases only meet at their ends, and each point is tested with just the creases
-  that end there.
-- `complete` keeps your text unchanged, and adds just a line for each direction that it filled in.
-  No added line lies over a crease that you marked.
-- The first face is held still. The routes cross just one hinge for each crease, along its line, and
-  the crease lies on the outlines of both faces that the hinge joins.
+- Each crease is read with the mark and the ends that its line gives. Splitting and filling in never
+  change a supplied direction, lose no part of a crease, and make up no crease. Reading the file,
+  and the sheet's size, is only tested.
+- A mountain and a valley are only refused for overlapping if they do overlap.
+- `complete` prints your text unchanged, and adds a comment and the directions that it filled in.
+  None is left out, and no added line lies over a crease that you marked.
+- Once they're split, creases only meet at their ends, and a point has just the creases that end
+  there.
+- A point inside the sheet that you marked fully is found to be trouble unless its mountains and
+  valleys differ by two. That the report lists and marks all the trouble found is only tested.
+- A crease is only left unmarked if it ends at a troublesome point.
+- The first face is held still. The routes cross one hinge for each crease, along its line, and the
+  crease lies on the outlines of both faces that the hinge joins. This rests on the last check below.
 - A face is never stretched, and reflecting it over a crease leaves that crease in place.
-- Every command prints the warning about layers after its verdict, and exits with 0 just when no
-  point is reported. That the warning is in the picture is only tested.
-- A point inside the sheet whose creases are all marked is reported unless its mountains and valleys
-  differ by two.
-- A crease is only left unmarked if it ends at a point that's reported.
+- The report of `check`, and the summary that the other commands give, end with the warning about
+  layers. A command succeeds just when no trouble was found. That the summary reaches standard
+  error, and that the warning is in the picture, is only tested.
 
 **Checked on every run**
-- The faces on the two sides of every crease are mirror images over it. It's proved that no folded
-  position is given without that check, and that it makes every route give a face the same position.
-- An outline follows the sheet's edge in straight lines, and the first face starts the top edge. That
-  the faces tile the sheet is only tested.
-- After filling in, every meeting that isn't reported has all its directions, and passes the wedge
+- After filling in, every meeting that isn't trouble has all its directions, and passes the wedge
   test. It's proved that no verdict is given without that check, and that the meeting's mountains
   and valleys then differ by two.
+- The faces on the two sides of every crease are mirror images over it. It's proved that no folded
+  position is given without that check, and that it makes every route give a face the same position.
+- The first face starts the sheet's top edge, and outlines follow the edge in straight lines.
 
 **Only tested**
 - The wedge test agrees with trying every order of layers, for all 65,535 ways that marked and
   unmarked creases can meet at a point.
 - Reported trouble is real: on small random designs, an exhaustive search finds no directions that
-  avoid it.
-- Folded positions, the terminal's drawing and its marks agree with a slow model, on random designs.
-  So do the picture's marks, and the colors of the creases that you marked.
+  avoid it. Larger ones that are known to pass are filled in again after marks are erased.
+- The faces tile the sheet, and there's a folded position whenever every route agrees.
+- What `faces` lists, the terminal's drawing, and the marks in both drawings agree on random designs
+  with a slow model that folds the sheet a quarter of a square at a time.
+- The picture shows each crease that you marked in its color. Its shapes only match examples.
+
+Nothing checks that the paper around a point on the sheet's edge always folds flat. That's argued
+in src/meetings.stet.
