@@ -63,8 +63,6 @@ fn troubled_vertices(mesh: Mesh, troubles: [Trouble]) -> List<Bool> {
 
   var is_troubled = List.filled(mesh.vertices.size, false)
   for at, trouble in troubles {
-    invariant every id in 0..is_troubled.size { is_troubled[id] == is_reported(troubles[..at], id) }
-
     vertices = trouble.vertices()
     for done, vertex in vertices {
       invariant every id in 0..is_troubled.size {

@@ -65,8 +65,6 @@ pub fn trace(mesh: Mesh) -> Faces {
     invariant identical(tracer.mesh, mesh) and are_outlined(mesh, tracer.face_on_right, outlines)
 
     for heading in 0..8 {
-      invariant identical(tracer.mesh, mesh) and are_outlined(mesh, tracer.face_on_right, outlines)
-
       if tracer.face_on_right[vertex][heading] is none
           and tracer.next(vertex, heading) is not none {
         outlines.push(tracer.walk_around(outlines.size, vertex, heading))

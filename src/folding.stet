@@ -111,8 +111,6 @@ fn spread(face_count: Size, hinges: [Hinge]) -> List<Placement> {
     invariant placements[0] == unmoved
 
     for id in hinges_of[face] {
-      invariant placements[0] == unmoved
-
       hinge = hinges[id]
       neighbor = if hinge.left == face { hinge.right } else { hinge.left }
       if placements[neighbor] is not none { continue }

@@ -71,10 +71,6 @@ pub fn star_at(mesh: Mesh, directions: [Direction?], vertex: Size) -> List<Ray> 
 
   var rays = List<Ray>()
   for heading in 0..8 {
-    invariant star.excess_of(rays) == mesh.vertices[vertex].creases[..heading].sum(
-      slot => star.weight(direction_in(slot, directions))
-    )
-
     crease = mesh.vertices[vertex].creases[heading] else continue
     rays.push(Ray { heading, direction: directions[crease] })
   }

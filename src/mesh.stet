@@ -183,18 +183,7 @@ fn cut_up(tracks: [Track]) -> List<(Line, Span)> {
   claim every piece in result { is_uncrossed(piece, tracks) }
 
   var pieces = List<(Line, Span)>()
-  for t, track in tracks {
-    invariant every each in tracks[..t] { pieces_cover(pieces, each.line, each.spans) }
-    invariant pieces_are_in_order(pieces)
-    invariant every piece in pieces {
-      is_uncrossed(piece, tracks) and any each in tracks[..t] { is_part_of(piece, each) }
-    }
-
-    spec before = pieces
-    track.add_pieces(edit pieces, tracks)
-    prove every piece in before { pieces.has(piece) }
-  }
-
+  for track in tracks { track.add_pieces(edit pieces, tracks) }
   pieces
 }
 
@@ -209,30 +198,21 @@ fn Track.add_pieces(self, edit pieces: List<(Line, Span)>, tracks: [Track]) {
   claim pieces_cover(pieces, @line, @spans)
 
   for s, span in @spans {
-    invariant (old pieces).is_prefix_of(pieces) and pieces_are_in_order(pieces)
-    invariant every piece in pieces[(old pieces).size..] {
-      is_part_of(piece, self) and is_uncrossed(piece, tracks)
-    }
-
-    invariant pieces_cover(pieces, @line, @spans[..s])
     invariant if s < @spans.size {
       every piece in pieces { ends_by(piece, @line, @spans[s].start) }
     }
 
     cuts = cuts_in(@line, span, tracks)
     for i in 1..cuts.size {
-      invariant (old pieces).is_prefix_of(pieces) and pieces_are_in_order(pieces)
       invariant every piece in pieces[(old pieces).size..] {
         is_part_of(piece, self) and is_uncrossed(piece, tracks)
       }
 
-      invariant pieces_cover(pieces, @line, @spans[..s])
+      // The span is covered up to the last cut, and no piece goes past it.
       invariant every step in span.start..cuts[i - 1] { pieces_have_step(pieces, @line, step) }
       invariant every piece in pieces { ends_by(piece, @line, cuts[i - 1]) }
 
-      piece = (@line, Span { ..span, start: cuts[i - 1], end: cuts[i] })
-      prove is_part_of(piece, self) and is_uncrossed(piece, tracks)
-      pieces.push(piece)
+      pieces.push((@line, Span { ..span, start: cuts[i - 1], end: cuts[i] }))
     }
   }
 }

@@ -115,7 +115,6 @@ fn filled_in_lines(analysis: Analysis) -> Text {
   mesh = analysis.mesh
   var added = ""
   for id, crease in mesh.creases {
-    invariant added.is_empty() or added.ends_with("\n")
     invariant lists_filled_in(added.bytes.line_list(), analysis, id)
 
     if crease.given is none and analysis.directions[id] is some(direction) {
