@@ -65,7 +65,7 @@ of the checks below, is only tested.
   valleys differ by two. That the report lists and marks all the trouble found is only tested.
 - A crease is only left unmarked if it ends at a troublesome point.
 - The first face is held still. The routes cross one hinge for each crease, along its line, and the
-  crease lies on the outlines of both faces that the hinge joins. This rests on the last check below.
+  crease lies on the outlines of both faces that the hinge joins. This needs the last check below.
 - A face is never stretched, and reflecting it over a crease leaves that crease in place.
 - The report of `check`, and the summary that the other commands give, end with the warning about
   layers. A command succeeds just when no trouble was found. That the summary reaches standard
