@@ -138,3 +138,11 @@ test "input that can't be used is refused" with scenarios {
     expect run_command("fold letter.txt").exit_code == 2
   })
 }
+
+test "a crease that follows a comment and a lone CR isn't ignored" with scenarios {
+  refused = refusal("line 2: a line must end with LF or CR LF, and not another kind of line break")
+  with_tool(() => {
+    expect run_command("check -", input: "sheet 4 4\n# a loose end\rM 0,0 2,2\n") == refused
+    expect run_command("complete -", input: "sheet 2 2\n? 0,0 2,2 # mine\rM 0,0 2,2\n") == refused
+  })
+}
