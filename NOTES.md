@@ -23,6 +23,8 @@
   that nothing constrains becomes a valley.
 - Where a marked crease overlaps an unmarked one, the mark holds. A mountain that overlaps a valley
   is refused, and so is a crease along the sheet's edge.
+- Lines end with LF or CR LF. Any other line break within a line is refused, even in a comment,
+  which would otherwise hide the crease that follows.
 - Points on the sheet's edge aren't tested, since the paper doesn't have to close up around them.
 - Points that can each pass, but not all together, are reported as a group. It may not be the
   smallest such group.

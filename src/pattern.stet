@@ -5,6 +5,9 @@ import ./notation { halves_in, point_in, spells_crease, spells_mark, words_in }
 // A longer side could overflow the arithmetic. The work doesn't grow with the sheet's size.
 const max_squares = 1_000_000_000
 
+// Unicode's line breaks, apart from LF.
+const other_line_breaks: List<Text> = ["\r", "\u{b}", "\u{c}", "\u{85}", "\u{2028}", "\u{2029}"]
+
 pub table Direction | letter: Str {
   mountain          | "M"
   valley            | "V"
@@ -32,6 +35,7 @@ pub data Stroke { line: Line, start: Int, end: Int, direction: Direction?, line_
 pub data Pattern { sheet: Sheet, strokes: List<Stroke> }
 
 pub table Mistake | message: Str {
+  bad_line_break  | "a line must end with LF or CR LF, and not another kind of line break"
   no_sheet        | "expected the sheet's size first, as in: sheet 4 4"
   bad_size        | "a side must be a whole number of squares, from 1 to 1,000,000,000"
   bad_crease      | "expected M, V or ? and then two points, as in: M 0,0 4,4"
@@ -70,6 +74,8 @@ pub fn parse(text: Str) -> Pattern {
     invariant are_written_in(strokes, lines[..index])
 
     line_number = index + 1
+    if has_inner_break(line) { fail InvalidLine { line_number, mistake: :bad_line_break } }
+
     words = line.cut('#').0.words().list()
     if words.is_empty() { continue }
 
@@ -85,6 +91,12 @@ pub fn parse(text: Str) -> Pattern {
   }
 
   Pattern { sheet: sheet else fail InvalidLine { line_number: 1, mistake: :no_sheet }, strokes }
+}
+
+// An editor may show such a line as two, and a comment on the first would then hide the second.
+fn has_inner_break(line: Str) -> Bool {
+  text = line.trim()
+  other_line_breaks.any(line_break => text.contains(line_break))
 }
 
 fn parse_sheet(words: [Str]) -> Sheet {

@@ -53,6 +53,8 @@ expect mistake_in("sheet 2 2\nM 0.5,0.5 1.5,0.5") == (2, :off_grid)
 expect mistake_in("sheet 2 2\nM 0,0 1,0") == (2, :along_edge)
 expect mistake_in("sheet 2 2\nM 2,1 2,2") == (2, :along_edge)
 expect mistake_in("sheet 1 2\nM 0,1 1,1\nV 0,0 0.5,0.5") is none
+expect mistake_in("sheet 2 2\rM 0,0 2,2\r") == (1, :bad_line_break)
+expect mistake_in("sheet 2 2 # mine\r\r\n\u{c}\nM 0,0 2,2\r") is none
 
 // These are all that Unicode counts as the end of a line, so an editor may show any of them as one.
 const usual_endings: List<Text> = ["\n", "\r\n"]
