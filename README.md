@@ -82,12 +82,11 @@ of the checks below, is only tested.
 **Only tested**
 - The wedge test agrees with trying every order of layers, for all 65,535 ways that marked and
   unmarked creases can meet at a point.
+- Points on the sheet's edge need no test: some order of layers suits every way that creases can
+  meet there.
 - Reported trouble is real: on small random designs, an exhaustive search finds no directions that
   avoid it. Larger ones that are known to pass are filled in again after marks are erased.
 - The faces tile the sheet, and there's a folded position whenever every route agrees.
 - What `faces` lists, the terminal's drawing, and the marks in both drawings agree on random designs
   with a slow model that folds the sheet a quarter of a square at a time.
 - The picture shows each crease that you marked in its color. Its shapes only match examples.
-
-Nothing checks that the paper around a point on the sheet's edge always folds flat. That's argued
-in src/meetings.stet.

@@ -16,13 +16,31 @@ pub fn can_stack(marks: Str) -> Bool {
   }
 
   closes = headings.size % 2 == 0 and landings[headings.size] == 0
-  closes and can_pile(landings, headings.map(heading => marks[heading] == 'V'), [])
+  closes and can_pile(landings, headings.map(heading => some(marks[heading] == 'V')), [])
 }
 
-// `pile` has the wedges that have been laid down so far, from the bottom up.
-fn can_pile(landings: [Int], is_valley: [Bool], pile: [Int]) -> Bool {
+// The same for paper that doesn't close up. `marks` has a character for each heading between its
+// two edges.
+pub fn can_stack_fan(marks: Str) -> Bool {
+  var landings: List<Int> = [0], is_valley: List<Bool?> = [none], previous = -1
+  for heading in 0..=marks.size {
+    if marks.get(heading) == '.' { continue }
+
+    wedge = landings.size - 1
+    angle = heading - previous
+    landings.push(landings[wedge] + if wedge % 2 == 0 { angle } else { -angle })
+    if marks.get(heading) is some(mark) { is_valley.push(mark == 'V') }
+    previous = heading
+  }
+
+  can_pile(landings, is_valley, [])
+}
+
+// `pile` has the wedges that have been laid down so far, from the bottom up. `is_valley` is none
+// where a wedge starts at the paper's edge, and so isn't joined to the one before.
+fn can_pile(landings: [Int], is_valley: [Bool?], pile: [Int]) -> Bool {
   count = is_valley.size
-  if pile.size == count { return not has_collision(landings, pile) }
+  if pile.size == count { return not has_collision(landings, is_valley, pile) }
 
   for wedge in 0..count {
     if pile.has(wedge) { continue }
@@ -30,24 +48,29 @@ fn can_pile(landings: [Int], is_valley: [Bool], pile: [Int]) -> Bool {
     // Even wedges lie face up, so a valley puts both of an even wedge's neighbors above it.
     (before, after) = ((wedge + count - 1) % count, (wedge + 1) % count)
     is_face_up = wedge % 2 == 0
-    obeys_marks = pile.has(before) == (is_valley[wedge] != is_face_up)
-      and pile.has(after) == (is_valley[after] != is_face_up)
+    obeys_marks = [(wedge, before), (after, after)].all(((crease, neighbor)) => {
+      is_valley[crease] is none or pile.has(neighbor) == (is_valley[crease] != is_face_up)
+    })
+
     if obeys_marks and can_pile(landings, is_valley, pile + [wedge]) { return true }
   }
 
   false
 }
 
-fn has_collision(landings: [Int], pile: [Int]) -> Bool {
+fn has_collision(landings: [Int], is_valley: [Bool?], pile: [Int]) -> Bool {
   count = pile.size
   layers = List.filled_by(count, wedge => pile.find(wedge) else panic("every wedge is piled"))
   for crease in 0..count {
+    if is_valley[crease] is none { continue }
+
     joined = [layers[crease], layers[(crease + count - 1) % count]].sorted()
     inside = layers.map(layer => joined[0] < layer < joined[1])
     for other in 0..count {
       reach = [landings[other], landings[other + 1]].sorted()
       pierces = inside[other] and reach[0] < landings[crease] < reach[1]
-      interlocks = landings[other] == landings[crease]
+      interlocks = is_valley[other] is not none
+        and landings[other] == landings[crease]
         and other % 2 == crease % 2
         and other != crease
         and inside[other] != inside[(other + count - 1) % count]
