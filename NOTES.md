@@ -5,7 +5,14 @@
 - **May an unmarked crease stay flat?** It's taken that it may not: every crease is folded, and
   only its direction is missing.
 - **What is the silhouette of a pattern whose angles are wrong?** Routes around such a point
-  disagree, so there's taken to be none. The point is marked on the unfolded sheet instead.
+  disagree, so there's taken to be none. `draw` marks the point on the unfolded sheet instead, and
+  `check` only lists it.
+- **Should `complete` fill in a design that has trouble?** It does, and the file that it prints
+  doesn't mention the trouble. Its choices can then get in the way of a repair: a mark that mends
+  the original may fail in that file. It could leave the creases near trouble unmarked instead.
+- **Should filling in try to keep layers apart?** It only looks at the local tests. So on
+  `sheet 5 1`, `? 2,0 2,1` and `? 3,0 3,1` both become valleys, which collide, though a mountain and
+  a valley would fold. Only the usual warning is given.
 
 ## Rules that must always hold
 1. A fold direction that I supplied is never changed.

@@ -14,7 +14,7 @@ Build it with `stet build`, which writes tmp/main.
     tmp/main draw designs/windmill.txt > tmp/windmill.svg
 
 A file of `-` is standard input. The exit code is 0 if every meeting passes, 1 if there's trouble,
-2 if the input can't be used, and 3 if output was lost.
+2 if the input can't be used, and 3 if output was lost. A closed pipe, as with `| head`, gives 141.
 
 A design gives the sheet's width and height in squares, and then a crease on each line:
 
@@ -25,7 +25,7 @@ A design gives the sheet's width and height in squares, and then a crease on eac
     ? 2,2 4,2    # unmarked
 
 A crease follows a line of the grid, or runs at 45°. It ends at corners of squares, or at centers
-such as `1.5,2.5`. `check` draws that design, and would put an X at each troublesome point:
+such as `1.5,2.5`. `check` draws that design, and would put an X where each troublesome point lands:
 
     Sheet     4 by 4
     Creases   6 (5 supplied, 1 filled in, 0 left unmarked)
@@ -45,6 +45,10 @@ such as `1.5,2.5`. `check` draws that design, and would put an X at each trouble
     Every meeting passes the local tests.
     Passing the local tests doesn't prove that the layers can't collide.
 
+If some point's angles are wrong, there's no silhouette. `check` then only lists the troublesome
+points, and `draw` marks them on the unfolded sheet. Mend trouble in your own file, and not in what
+`complete` printed, where the directions that it chose count as yours.
+
 A 128 by 128 grid with every line and diagonal unmarked takes about 0.1 s. One of 500 by 500, with
 1.5 million creases, takes 2.5 s and 1.2 GB.
 
@@ -54,8 +58,8 @@ of the checks below, is only tested.
 
 **Proved**
 - Each crease is read with the mark and the ends that its line gives. Splitting and filling in never
-  change a supplied direction, lose no part of a crease, and make up no crease. Reading the file,
-  and the sheet's size, is only tested.
+  change a supplied direction, lose no part of a crease, and make up no crease. Reading the file
+  and the sheet's size, and that a comment hides no crease, are only tested.
 - A mountain and a valley are only refused for overlapping if they do overlap.
 - `complete` prints your text unchanged, and adds a comment and the directions that it filled in.
   None is left out, and no added line lies over a crease that you marked.
