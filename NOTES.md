@@ -1,18 +1,9 @@
 # Notes
 
 ## Open questions about the spec
-- **Is "diagonally" only 45°?** It's taken to be, as in box pleating. Any other slope is refused.
-- **May an unmarked crease stay flat?** It's taken that it may not: every crease is folded, and
-  only its direction is missing.
-- **What is the silhouette of a pattern whose angles are wrong?** Routes around such a point
-  disagree, so there's taken to be none. `draw` marks the point on the unfolded sheet instead, and
-  `check` only lists it.
-- **Should `complete` fill in a design that has trouble?** It does, and the file that it prints
-  doesn't mention the trouble. Its choices can then get in the way of a repair: a mark that mends
-  the original may fail in that file. It could leave the creases near trouble unmarked instead.
-- **Should filling in try to keep layers apart?** It only looks at the local tests. So on
-  `sheet 5 1`, `? 2,0 2,1` and `? 3,0 3,1` both become valleys, which collide, though a mountain and
-  a valley would fold. Only the usual warning is given.
+- **If `--layers` finds no order, what becomes of the unmarked creases in `check` and `draw`?** The
+  ticket doesn't say, so they stay as they are without it: the directions that pass the local tests
+  are counted and drawn as filled in. `complete` adds none of them.
 
 ## Rules that must always hold
 1. A fold direction that I supplied is never changed.
@@ -23,11 +14,17 @@
 5. I'm not sent after trouble that isn't there: if some choice for my unmarked creases lets every
    point pass, one is found.
 6. The folded paper is neither torn nor stretched.
+7. When I'm told that the layers can be stacked, the directions and the order that I'm shown keep my
+   marks, and the paper never passes through itself.
+8. I'm only told of a collision if no choice of directions and order avoids it. Giving up is never
+   presented as either answer.
 
 ## Other rules that a user would notice
+- A diagonal is at 45°, and any other slope is refused.
+- Every crease is folded. An unmarked one only lacks its direction, and never stays flat.
 - Each piece of an unmarked crease, from one meeting to the next, gets its own direction.
 - Where several choices of directions pass, one is taken, and it's the same on every run. A crease
-  that nothing constrains becomes a valley.
+  that nothing constrains becomes a valley. Only `--layers` tries to keep layers apart.
 - Where a marked crease overlaps an unmarked one, the mark holds. A mountain that overlaps a valley
   is refused, and so is a crease along the sheet's edge.
 - Lines end with LF or CR LF. Any other line break within a line is refused, even in a comment,
@@ -36,9 +33,25 @@
 - Points that can each pass, but not all together, are reported as a group. It may not be the
   smallest such group.
 - Trouble doesn't stop the rest of the sheet from being filled in. A crease stays unmarked only if
-  it ends at a troublesome point and at no sound meeting.
+  it ends at a troublesome point and at no sound meeting. The file that `complete` prints doesn't
+  mention the trouble.
 - The face that starts the sheet's top edge is held still, and folded positions are relative to it.
 - Wrong directions don't affect where faces land, so such a design still has a silhouette.
 - The terminal's drawing fills a pixel if paper covers any part of it.
 - A side of the sheet is at most 1,000,000,000 squares, which keeps the arithmetic exact.
 - `complete`, `faces` and `draw` print their verdict on standard error.
+
+With `--layers`:
+- If the local tests find trouble, the option changes nothing.
+- Paper has no thickness. "Above" is where the still face's front looks, and a valley brings front
+  sides together.
+- Two faces keep one order wherever they overlap, and touching isn't overlapping. The faces that
+  cover a spot form a pile, but the whole model needn't have one order.
+- No face passes through a fold. Folds that land on each other nest or lie apart.
+- The answer is the same on every run and in every command, so work is counted and never timed.
+- The verdict takes the place of the warning about layers, which only follows giving up.
+- The group that's blamed for a collision can't be stacked even with the other faces cut away, and
+  the creases to them. It has no face to spare, unless the work runs out while it's being narrowed.
+  Another group may be smaller.
+- Each different pile is listed once, in the order of its numbers.
+- A face is numbered in the picture if its number fits inside it.
