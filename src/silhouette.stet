@@ -1,39 +1,22 @@
 // The shape of the folded paper, and a drawing of it in text.
 import ./folding { FoldedFace }
-import ./grid { Axis, Point }
+import ./grid { Point }
+import ./shape { Shape }
 
 // The most pixels along a side of the drawing. A character is one pixel wide and two high.
 const max_pixels = 32
-
-// The lowest and the highest offset that a shape reaches, for one axis.
-data Extent { low: Int, high: Int }
-
-// A convex shape whose sides follow the grid's axes is fixed by its extent for each of them.
-fn extents_of(corners: [Point]) -> List<Extent> {
-  Axis.all.map(axis => {
-    first = axis.offset(corners[0])
-    var extent = Extent { low: first, high: first }
-    for corner in corners {
-      extent.low = min(extent.low, axis.offset(corner))
-      extent.high = max(extent.high, axis.offset(corner))
-    }
-
-    extent
-  })
-}
 
 // The paper is the union of `shapes`, which lie within a box at `origin`.
 pub data Silhouette { shapes: List<List<Point>>, origin: Point, width: Int, height: Int }
 
 // Faces that land exactly on one another, as most do, become one shape.
 pub fn Silhouette.of(faces: [FoldedFace]) -> Silhouette {
-  var seen = Set<List<Extent>>(), shapes = List<List<Point>>()
+  var seen = Set<Shape>(), shapes = List<List<Point>>()
   for face in faces {
-    if seen.add(extents_of(face.landed)) { shapes.push(face.landed) }
+    if seen.add(Shape.around(face.landed)) { shapes.push(face.landed) }
   }
 
-  all = extents_of(shapes.flat_map(shape => shape))
-  (xs, ys) = (all[Int(Axis.vertical)], all[Int(Axis.horizontal)])
+  Shape { xs, ys, .. } = Shape.around(shapes.flat_map(shape => shape))
   origin = Point { x: xs.low, y: ys.low }
   Silhouette { shapes, origin, width: xs.high - xs.low, height: ys.high - ys.low }
 }
@@ -55,7 +38,7 @@ pub fn Silhouette.draw(self, marks: [Point]) -> Text {
 
   var filled = Set<Point>()
   for shape in @shapes {
-    fill(edit filled, extents_of(shape.map(corner => @zoomed(corner, scale))), scale.pixel)
+    fill(edit filled, Shape.around(shape.map(corner => @zoomed(corner, scale))), scale.pixel)
   }
 
   marked = Set.of(marks.map(mark => {
@@ -78,8 +61,8 @@ pub fn Silhouette.draw(self, marks: [Point]) -> Text {
 }
 
 // Fills every pixel that the shape covers any part of, so that a thin flap never vanishes.
-fn fill(edit filled: Set<Point>, shape: [Extent], pixel: Int) {
-  (xs, ys) = (shape[Int(Axis.vertical)], shape[Int(Axis.horizontal)])
+fn fill(edit filled: Set<Point>, shape: Shape, pixel: Int) {
+  Shape { xs, ys, .. } = shape
   for y in ys.low / pixel..ys.high.ceil_div(pixel) {
     for x in xs.low / pixel..xs.high.ceil_div(pixel) {
       if filled.has(Point { x, y }) { continue }
@@ -89,7 +72,7 @@ fn fill(edit filled: Set<Point>, shape: [Extent], pixel: Int) {
         y: (y + dy) * pixel,
       })
 
-      if overlap(shape, extents_of(square)) { filled.add(Point { x, y }) }
+      if shape.overlaps(Shape.around(square)) { filled.add(Point { x, y }) }
     }
   }
 }
@@ -102,12 +85,6 @@ fn pixel_at(filled: Set<Point>, at: Point, pixel: Int) -> Point {
   })
 
   touching.first_where(each => filled.has(each)) else panic("every mark is on the paper")
-}
-
-fn overlap(a: [Extent], b: [Extent]) -> Bool {
-  Axis.all.all(
-    axis => a[Int(axis)].low < b[Int(axis)].high and b[Int(axis)].low < a[Int(axis)].high
-  )
 }
 
 table block(has_top: Bool, has_bottom: Bool) -> Str {
