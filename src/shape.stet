@@ -1,5 +1,5 @@
 // Convex shapes whose sides follow the grid's axes, as every face's do.
-import ./grid { Axis, Point }
+import ./grid { Axis, Line, Point }
 
 // The lowest and the highest offset that a shape reaches, for one axis.
 pub data Extent { low: Int, high: Int }
@@ -17,7 +17,12 @@ fn Extent.around(corners: [Point], axis: Axis) -> Extent {
 
 fn Extent.overlaps(self, other: Extent) -> Bool { @low < other.high and other.low < @high }
 
-// Such a shape is fixed by its extents. `falling` bounds x - y, and `rising` bounds x + y.
+fn Extent.within(self, low: Int, high: Int) -> Extent {
+  Extent { low: max(@low, low), high: min(@high, high) }
+}
+
+// Such a shape is fixed by its extents, each of which it reaches. `falling` bounds x - y, and
+// `rising` bounds x + y.
 pub data Shape { xs: Extent, ys: Extent, falling: Extent, rising: Extent }
 
 pub fn Shape.around(corners: [Point]) -> Shape {
@@ -35,4 +40,70 @@ pub fn Shape.overlaps(self, other: Shape) -> Bool {
     and @ys.overlaps(other.ys)
     and @falling.overlaps(other.falling)
     and @rising.overlaps(other.rising)
+}
+
+pub table Shape.extent(self, axis: Axis) -> Extent {
+  _ | :horizontal => @ys
+  _ | :falling    => @falling
+  _ | :vertical   => @xs
+  _ | :rising     => @rising
+}
+
+// Returns the parts of the shape on the two sides of a line that passes through it.
+pub fn Shape.halves(self, line: Line) -> [Shape; 2] {
+  Extent { low, high } = @extent(line.axis)
+  [
+    @with_extent(line.axis, Extent { low, high: line.offset }).tightened(),
+    @with_extent(line.axis, Extent { low: line.offset, high }).tightened(),
+  ]
+}
+
+fn Shape.with_extent(self, axis: Axis, extent: Extent) -> Shape {
+  match axis {
+    :horizontal => Shape { ..self, ys: extent }
+    :falling => Shape { ..self, falling: extent }
+    :vertical => Shape { ..self, xs: extent }
+    :rising => Shape { ..self, rising: extent }
+  }
+}
+
+// Shrinks each extent to what every two of the others allow.
+fn Shape.tightened(self) -> Shape {
+  Shape { xs, ys, falling, rising } = self
+  Shape {
+    xs: xs
+      .within(falling.low + ys.low, falling.high + ys.high)
+      .within(rising.low - ys.high, rising.high - ys.low)
+      .within((rising.low + falling.low) / 2, (rising.high + falling.high) / 2),
+    ys: ys
+      .within(xs.low - falling.high, xs.high - falling.low)
+      .within(rising.low - xs.high, rising.high - xs.low)
+      .within((rising.low - falling.high) / 2, (rising.high - falling.low) / 2),
+    falling: falling
+      .within(xs.low - ys.high, xs.high - ys.low)
+      .within(2 * xs.low - rising.high, 2 * xs.high - rising.low)
+      .within(rising.low - 2 * ys.high, rising.high - 2 * ys.low),
+    rising: rising
+      .within(xs.low + ys.low, xs.high + ys.high)
+      .within(2 * xs.low - falling.high, 2 * xs.high - falling.low)
+      .within(2 * ys.low + falling.low, 2 * ys.high + falling.high),
+  }
+}
+
+// The corners are in clockwise order.
+pub fn Shape.corners(self) -> List<Point> {
+  var corners: List<Point> = [
+    Point { x: @rising.low - @ys.low, y: @ys.low },
+    Point { x: @falling.high + @ys.low, y: @ys.low },
+    Point { x: @xs.high, y: @xs.high - @falling.high },
+    Point { x: @xs.high, y: @rising.high - @xs.high },
+    Point { x: @rising.high - @ys.high, y: @ys.high },
+    Point { x: @falling.low + @ys.high, y: @ys.high },
+    Point { x: @xs.low, y: @xs.low - @falling.low },
+    Point { x: @xs.low, y: @rising.low - @xs.low },
+  ]
+
+  corners.dedup()
+  if corners[0] == corners[corners.size - 1] { corners.truncate(corners.size - 1) }
+  corners
 }
