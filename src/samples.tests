@@ -119,18 +119,30 @@ pub fn Drawn.text(self, factor: Int = 1) -> Text {
   design_of(@width * factor, @height * factor, lines)
 }
 
+fn cropped(width: Int, height: Int, lines: [Written]) -> Drawn {
+  inside = lines.filter(line => {
+    middle = step(line.from, line.heading)
+    0 < middle.x < 2 * width and 0 < middle.y < 2 * height
+  })
+
+  Drawn { width, height, lines: inside }
+}
+
 // Returns a design with sound angles, on a sheet of any shape up to 6 by 6. Its marks are random,
 // so it often has trouble.
 pub fn sound_design(edit rng: random.Rng) -> Drawn {
   (width, height) = (1 + rng.below(6), 1 + rng.below(6))
   marks = ["MV", "MV?", "MV??????"][rng.below(3)]
   sparseness = [1, 4, 12][rng.below(3)]
-  lines = sound_lines(edit rng, 6, marks, sparseness).filter(line => {
-    middle = step(line.from, line.heading)
-    0 < middle.x < 2 * width and 0 < middle.y < 2 * height
-  })
+  cropped(width, height, sound_lines(edit rng, 6, marks, sparseness))
+}
 
-  Drawn { width, height, lines }
+// Returns a design with sound angles and few faces, which often pile up. Half are narrow strips.
+pub fn small_design(edit rng: random.Rng) -> Drawn {
+  (width, height) = [(6, 1), (6, 2), (3, 3), (4, 4)][rng.below(4)]
+  marks = ["MV", "MV?", "MV????", "?"][rng.below(4)]
+  sparseness = [2, 4, 8][rng.below(3)]
+  cropped(width, height, sound_lines(edit rng, 6, marks, sparseness))
 }
 
 // A spot is a point that's measured in eighths of a square, so that it can lie between creases.

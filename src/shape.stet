@@ -15,10 +15,14 @@ fn Extent.around(corners: [Point], axis: Axis) -> Extent {
   extent
 }
 
-fn Extent.overlaps(self, other: Extent) -> Bool { @low < other.high and other.low < @high }
+pub fn Extent.overlaps(self, other: Extent) -> Bool { @low < other.high and other.low < @high }
 
 fn Extent.within(self, low: Int, high: Int) -> Extent {
   Extent { low: max(@low, low), high: min(@high, high) }
+}
+
+fn Extent.shared(self, b: Extent, c: Extent) -> Extent {
+  @within(b.low, b.high).within(c.low, c.high)
 }
 
 // Such a shape is fixed by its extents, each of which it reaches. `falling` bounds x - y, and
@@ -34,12 +38,27 @@ pub fn Shape.around(corners: [Point]) -> Shape {
   }
 }
 
-// Touching isn't overlapping.
+// Touching isn't overlapping. A stretch of a line overlaps a shape if it passes through its inside.
 pub fn Shape.overlaps(self, other: Shape) -> Bool {
   @xs.overlaps(other.xs)
     and @ys.overlaps(other.ys)
     and @falling.overlaps(other.falling)
     and @rising.overlaps(other.rising)
+}
+
+// Whether some area lies in all three. Each two of them may overlap without that.
+pub fn share_area(a: Shape, b: Shape, c: Shape) -> Bool {
+  xs = a.xs.shared(b.xs, c.xs)
+  ys = a.ys.shared(b.ys, c.ys)
+  falling = a.falling.shared(b.falling, c.falling)
+  rising = a.rising.shared(b.rising, c.rising)
+
+  // By Helly's theorem, it's enough that every three of the bounds leave some area.
+  [xs, ys, falling, rising].all(extent => extent.low < extent.high)
+    and falling.overlaps(Extent { low: xs.low - ys.high, high: xs.high - ys.low })
+    and rising.overlaps(Extent { low: xs.low + ys.low, high: xs.high + ys.high })
+    and rising.overlaps(Extent { low: 2 * xs.low - falling.high, high: 2 * xs.high - falling.low })
+    and rising.overlaps(Extent { low: 2 * ys.low + falling.low, high: 2 * ys.high + falling.high })
 }
 
 pub table Shape.extent(self, axis: Axis) -> Extent {

@@ -15,7 +15,7 @@ pub fn Tile.spot(self) -> Point {
 }
 
 // Returns each side, and the tile that lies across it.
-fn Tile.neighbors(self) -> List<(Point, Point, Tile)> {
+pub fn Tile.neighbors(self) -> List<(Point, Point, Tile)> {
   [
     (@a, @b, Tile { ..self, center: opposite(@center, @a, @b) }),
     (@center, @b, Tile { ..self, a: opposite(@a, @center, @center) }),
