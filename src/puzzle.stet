@@ -1,0 +1,115 @@
+// Restates the rules for a group of faces as a puzzle: which way up does each overlapping pair go?
+import ./cells { Face }
+import ./layers { Fact, Fold, Model }
+import ./work { Budget }
+
+// A pair has a number, and its two literals are twice that and the next. The even one puts the
+// earlier face below.
+pub type Literal = u32
+
+pub fn opposite(literal: Literal) -> Literal { literal ^ 1 }
+
+// A set of faces for each face, as rows of bits.
+pub type Matrix { pub readonly row_size: Size, words: List<u64> }
+
+pub fn Matrix.new(face_count: Size) -> Matrix {
+  row_size = face_count.ceil_div(64)
+  Matrix { row_size, words: List.filled(face_count * row_size, u64(0)) }
+}
+
+pub fn Matrix.word(self, row: Face, at: Int) -> u64 { @words[Int(row) * @row_size + at] }
+
+pub fn Matrix.toggle(edit self, row: Face, column: Face) {
+  @words[Int(row) * @row_size + column / 64] ^= u64(1) << (column % 64)
+}
+
+// An even number of the literals hold. A face that's across a fold is above both of its faces or
+// neither, and two folds interlock just when an odd number of their four pairs go one way.
+pub data Parity { literals: List<Literal> }
+
+// `pairs` has what each even literal says, in order of the later face and then the earlier one.
+pub type Puzzle {
+  pub readonly overlaps: Matrix,
+  pub readonly pairs: List<Fact> = [],
+  pub readonly marks: List<Literal> = [],
+  pub readonly parities: List<Parity> = [],
+  // For each word of `overlaps`, this counts the pairs that come before its own.
+  pairs_before: List<u32> = [],
+}
+
+// The faces that aren't in the group are cut away. The group is in order.
+pub fn Puzzle.new(model: Model, group: [Face], edit budget: Budget) -> Puzzle {
+  face_count = model.shapes.size
+  budget.spend(face_count * face_count + group.size * group.size + 10 * model.marks.size)
+  var puzzle = Puzzle { overlaps: Matrix(face_count) }
+  for at, upper in group {
+    for lower in group[..at] {
+      if model.shapes[lower].overlaps(model.shapes[upper]) {
+        budget.spend(1000)
+        puzzle.add_pair(Fact { lower, upper })
+      }
+    }
+  }
+
+  puzzle.count_pairs(face_count)
+  is_kept = Set.of(group)
+  puzzle.marks = model.marks
+    .filter(mark => is_kept.has(mark.lower) and is_kept.has(mark.upper))
+    .map(mark => puzzle.literal(mark.lower, mark.upper))
+
+  folds = model.folds.filter(fold => is_kept.has(fold.front) and is_kept.has(fold.back))
+  for at, fold in folds {
+    budget.spend(group.size + at)
+    for face in group {
+      if model.is_across(face, fold) { puzzle.add_parity(fold, [face], edit budget) }
+    }
+
+    for other in folds[..at] {
+      if model.land_together(fold, other) {
+        puzzle.add_parity(fold, [other.front, other.back], edit budget)
+      }
+    }
+  }
+
+  puzzle
+}
+
+fn Puzzle.add_pair(edit self, pair: Fact) {
+  @pairs.push(pair)
+  @overlaps.toggle(pair.lower, pair.upper)
+  @overlaps.toggle(pair.upper, pair.lower)
+}
+
+fn Puzzle.count_pairs(edit self, face_count: Size) {
+  var count = 0
+  for upper in 0..face_count {
+    for at in 0..@overlaps.row_size {
+      @pairs_before.push(u32(count))
+      while @pairs.get(count) is some(pair) and pair.upper == upper and pair.lower / 64 == at {
+        count += 1
+      }
+    }
+  }
+}
+
+fn Puzzle.add_parity(edit self, fold: Fold, faces: [Face], edit budget: Budget) {
+  budget.spend(500)
+  literals = faces.flat_map(face => [@literal(fold.front, face), @literal(fold.back, face)])
+  @parities.push(Parity { literals })
+}
+
+// Takes two faces that overlap.
+pub fn Puzzle.literal(self, lower: Face, upper: Face) -> Literal {
+  (earlier, later) = (min(lower, upper), max(lower, upper))
+  word = @overlaps.word(later, earlier / 64)
+  bit = u64(1) << (earlier % 64)
+  if (word & bit) == 0 { panic("the faces overlap") }
+
+  before_word = @pairs_before[Int(later) * @overlaps.row_size + earlier / 64]
+  2 * (before_word + u32((word & (bit - 1)).count_ones())) + u32(lower > upper)
+}
+
+pub fn Puzzle.fact(self, literal: Literal) -> Fact {
+  pair = @pairs[literal / 2]
+  if literal % 2 == 0 { pair } else { pair.reversed() }
+}
