@@ -83,3 +83,33 @@ pub fn Paper.is_stacked(self, piles: [List<Int>]) -> Bool {
 
   piles.all(a => piles.all(b => agree(a, b)))
 }
+
+// Tries every height for each face of the group, in every place, with the other faces cut away.
+pub fn Paper.can_stack(self, group: [Int]) -> Bool {
+  var places = List<Map<Int, Layer>>()
+  for _, layers in @places { places.push_unique(layers) }
+  places.sort_by(layers => -layers.size)
+
+  var turns = List<(Int, Int)>()
+  for face in group {
+    for place, layers in places {
+      if layers.has(face) { turns.push((face, place)) }
+    }
+  }
+
+  var piles = List.filled(places.size, List<Int>())
+  can_finish(places, edit piles, turns)
+}
+
+fn can_finish(places: [Map<Int, Layer>], edit piles: List<List<Int>>, turns: [(Int, Int)]) -> Bool {
+  (face, place) = turns.first() else return true
+  for height in 0..=piles[place].size {
+    piles[place].insert(height, face)
+    is_possible =
+      is_sound(places[place], piles[place]) and piles.all(other => agree(other, piles[place]))
+    if is_possible and can_finish(places, edit piles, turns[1..]) { return true }
+    piles[place].remove(height)
+  }
+
+  false
+}

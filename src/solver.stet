@@ -1,0 +1,299 @@
+// Solves a puzzle by guessing, and by learning a lemma from each conflict, as SAT solvers do. The
+// rule against rings has a case for every three faces, so it's applied without being listed.
+import bitset { BitSet }
+import ./agenda { Agenda }
+import ./cells { Face }
+import ./layers { Fact, Model, Order }
+import ./puzzle { Literal, Matrix, Puzzle, opposite }
+import ./shape { share_area }
+import ./work { Budget }
+
+// Why a literal holds. `ring` has a face that lies between the literal's two.
+type Cause = guess | mark | ring(Face) | parity(u32) | lemma(u32)
+
+data Step { literal: Literal, cause: Cause }
+
+// The literals can't all hold. The first two are watched, and `spread` counts their guesses.
+data Lemma { literals: List<Literal>, spread: Size }
+
+// A lemma doesn't have to be looked at while its `blocker` is false.
+data Watch { lemma: u32, blocker: Literal }
+
+// `level` counts the guesses that stood when the pair got its order.
+data Pair { level: u32 = 0, cause: Cause = :guess, last_held: Literal, is_seen: Bool = false }
+
+type Solver {
+  model: read Model,
+  puzzle: read Puzzle,
+  agenda: Agenda,
+  pairs: List<Pair>,
+  parities_of: List<List<u32>>,
+  // These two have an item for each literal.
+  holds: List<Bool>,
+  watches: List<List<Watch>>,
+  above: Matrix,
+  below: Matrix,
+  // The literals that hold, in the order in which they were found, and where each guess is.
+  trail: List<Literal> = [],
+  guesses: List<Size> = [],
+  followed: Size = 0,
+  lemmas: List<Lemma> = [],
+  // A step whose opposite already held.
+  conflict: Step? = none,
+  unpaid_steps: Int = 0,
+}
+
+// Returns none if the group, which is in order, can't be stacked.
+pub fn solve(model: Model, group: [Face], edit budget: Budget) -> Order? {
+  puzzle = Puzzle(model, group, edit budget)
+  var solver = Solver(model, puzzle), conflicts = 0
+  for mark in puzzle.marks { solver.assert(mark, :mark) }
+  loop {
+    budget.spend(replace(edit solver.unpaid_steps, 0))
+    if solver.conflict.take() is some(conflict) {
+      if solver.guesses.is_empty() { return none }
+      solver.learn(conflict)
+      conflicts += 1
+      if conflicts % 100 == 0 { solver.restart(conflicts) }
+    } else if solver.followed < solver.trail.size {
+      solver.follow_next()
+    } else if not solver.guess() {
+      return solver.order()
+    }
+  }
+}
+
+fn Solver.new(model: Model, puzzle: Puzzle) -> Solver {
+  count = puzzle.pairs.size
+  var parities_of = List.filled(count, List<u32>())
+  for id, parity in puzzle.parities {
+    for literal in parity.literals { parities_of[literal / 2].push(u32(id)) }
+  }
+
+  Solver {
+    model,
+    puzzle,
+    agenda: Agenda(count),
+    pairs: List.filled_by(count, pair => Pair { last_held: Literal(2 * pair) }),
+    parities_of,
+    holds: List.filled(2 * count, false),
+    watches: List.filled(2 * count, List<Watch>()),
+    above: Matrix(model.shapes.size),
+    below: Matrix(model.shapes.size),
+  }
+}
+
+fn Solver.order(self) -> Order {
+  var covered = List.filled(@model.shapes.size, BitSet())
+  for id, pair in @puzzle.pairs {
+    if @holds[2 * id] { covered[pair.upper].add(pair.lower) }
+  }
+
+  Order { covered }
+}
+
+// Returns false if every pair has its order.
+fn Solver.guess(edit self) -> Bool {
+  pair = @agenda.next(pair => not @holds[2 * pair] and not @holds[2 * pair + 1]) else return false
+  @guesses.push(@trail.size)
+  @assert(@pairs[pair].last_held, :guess)
+  true
+}
+
+fn Solver.assert(edit self, literal: Literal, cause: Cause) {
+  if @holds[literal] or @conflict is not none { return }
+  if @holds[opposite(literal)] {
+    @conflict = Step { literal, cause }
+    return
+  }
+
+  @pairs[literal / 2] = Pair { level: u32(@guesses.size), cause, last_held: literal }
+  @trail.push(literal)
+  @toggle(literal)
+}
+
+fn Solver.toggle(edit self, literal: Literal) {
+  Fact { lower, upper } = @puzzle.fact(literal)
+  @holds[literal] = not @holds[literal]
+  @above.toggle(lower, upper)
+  @below.toggle(upper, lower)
+  @unpaid_steps += 10
+}
+
+// Takes back all but the first `level` guesses.
+fn Solver.undo_to(edit self, level: Size) {
+  start = @guesses.get(level) else return
+  for literal in @trail.split_off(start) {
+    @toggle(literal)
+    @agenda.reopen(literal / 2)
+  }
+
+  @guesses.truncate(level)
+  @followed = start
+}
+
+// Asserts what follows from the next literal on the trail.
+fn Solver.follow_next(edit self) {
+  literal = @trail[@followed]
+  @followed += 1
+  @follow_parities(literal / 2)
+  @follow_rings(@puzzle.fact(literal))
+  @follow_lemmas(literal)
+}
+
+fn Solver.follow_parities(edit self, pair: u32) {
+  for at in 0..@parities_of[pair].size {
+    id = @parities_of[pair][at]
+    var open_count = 0, is_odd = false, last = Literal(0)
+    for literal in @puzzle.parities[id].literals {
+      if @holds[literal] {
+        is_odd = not is_odd
+      } else if not @holds[opposite(literal)] {
+        open_count += 1
+        last = literal
+      }
+    }
+
+    @unpaid_steps += 10
+    if open_count == 1 {
+      @assert(if is_odd { last } else { opposite(last) }, :parity(id))
+    }
+
+    if open_count == 0 and is_odd { @assert(opposite(@pairs[pair].last_held), :parity(id)) }
+  }
+}
+
+// What's above the upper face is above the lower one too, wherever all three cover a spot. The same
+// goes for what's below the lower face.
+fn Solver.follow_rings(edit self, fact: Fact) {
+  Fact { lower, upper } = fact
+  overlaps = @puzzle.overlaps
+  @unpaid_steps += overlaps.row_size
+  for at in 0..overlaps.row_size {
+    higher = @above.word(upper, at) & ~@above.word(lower, at) & overlaps.word(lower, at)
+    deeper = @below.word(lower, at) & ~@below.word(upper, at) & overlaps.word(upper, at)
+    var thirds = higher | deeper
+    while thirds != 0 {
+      bit = thirds.trailing_zeros()
+      third = Face(64 * at + bit)
+      thirds &= thirds - 1
+      @unpaid_steps += 10
+      shapes = @model.shapes
+      if not share_area(shapes[lower], shapes[upper], shapes[third]) { continue }
+
+      if ((higher >> bit) & 1) == 1 {
+        @assert(@puzzle.literal(lower, third), :ring(upper))
+      } else {
+        @assert(@puzzle.literal(third, upper), :ring(lower))
+      }
+    }
+  }
+}
+
+fn Solver.follow_lemmas(edit self, literal: Literal) {
+  if @watches[literal].is_empty() { return }
+  var watches = replace(edit @watches[literal], [])
+  @unpaid_steps += 2 * watches.size
+  watches.retain(watch => @holds[opposite(watch.blocker)] or @stays_on(watch.lemma, literal))
+  @watches[literal] = watches
+}
+
+// Moves a lemma's watch from a literal that now holds to one that doesn't, if there's one.
+fn Solver.stays_on(edit self, lemma: u32, literal: Literal) -> Bool {
+  edit literals = @lemmas[lemma].literals
+  if literals[0] == literal { literals.swap(0, 1) }
+  other = literals[0]
+  @unpaid_steps += 20 + literals.size
+  if @holds[opposite(other)] { return true }
+
+  if literals[2..].find_where(each => not @holds[each]) is some(at) {
+    literals.swap(1, at + 2)
+    @watches[literals[1]].push(Watch { lemma, blocker: other })
+    return false
+  }
+
+  @assert(opposite(other), :lemma(lemma))
+  true
+}
+
+// Returns the literals that made the step's own hold.
+fn Solver.premises(self, step: Step) -> List<Literal> {
+  is_other = step.literal / 2
+  match step.cause {
+    :guess | :mark => []
+    :ring(middle) => {
+      Fact { lower, upper } = @puzzle.fact(step.literal)
+      [@puzzle.literal(lower, middle), @puzzle.literal(middle, upper)]
+    }
+    :parity(id) => @puzzle.parities[id].literals
+      .filter(literal => literal / 2 != is_other)
+      .map(literal => @pairs[literal / 2].last_held)
+    :lemma(id) => @lemmas[id].literals.filter(literal => literal / 2 != is_other)
+  }
+}
+
+fn Solver.step_of(self, literal: Literal) -> Step {
+  Step { literal, cause: @pairs[literal / 2].cause }
+}
+
+// Traces the conflict back until one literal stands for all that followed the last guess. Then it
+// goes back to where the lemma first rules that literal out.
+fn Solver.learn(edit self, conflict: Step) {
+  var seen = List<u32>(), earlier = List<Literal>(), pending = 0, at = @trail.size
+  var premises = @premises(conflict) + [opposite(conflict.literal)]
+  loop {
+    @unpaid_steps += 30 + 5 * premises.size
+    for literal in premises {
+      edit pair = @pairs[literal / 2]
+      if pair.is_seen or pair.level == 0 { continue }
+
+      pair.is_seen = true
+      seen.push(literal / 2)
+      if pair.level == @guesses.size { pending += 1 } else { earlier.push(literal) }
+    }
+
+    at = @trail[..at].find_last_where(literal => @pairs[literal / 2].is_seen)
+      else panic("a conflict follows from the last guess")
+    pending -= 1
+    if pending == 0 { break }
+    premises = @premises(@step_of(@trail[at]))
+  }
+
+  earlier.retain(literal => not @is_implied(literal))
+  earlier.sort_by(literal => -Int(@pairs[literal / 2].level))
+  levels = earlier.map(literal => @pairs[literal / 2].level)
+  literals: List<Literal> = [@trail[at]] + earlier
+  for pair in seen { @pairs[pair].is_seen = false }
+  @agenda.promote(seen)
+  @undo_to(levels.first() else 0)
+
+  id = u32(@lemmas.size)
+  @lemmas.push(Lemma { literals, spread: 1 + levels.chunks_by(level => level).size })
+  @watch(id)
+  @assert(opposite(literals[0]), :lemma(id))
+}
+
+// Whether the literal follows at once from others that the conflict was traced through.
+fn Solver.is_implied(self, literal: Literal) -> Bool {
+  step = @step_of(literal)
+  step.cause is not :guess
+    and @premises(step).all(each => @pairs[each / 2].is_seen or @pairs[each / 2].level == 0)
+}
+
+fn Solver.watch(edit self, lemma: u32) {
+  [first, second, ..] = @lemmas[lemma].literals else return
+  @watches[first].push(Watch { lemma, blocker: second })
+  @watches[second].push(Watch { lemma, blocker: first })
+}
+
+// Starts guessing again, and now and then stops watching the old lemmas that span many guesses.
+fn Solver.restart(edit self, conflicts: Int) {
+  @undo_to(0)
+  if conflicts % 2000 != 0 { return }
+
+  recent = @lemmas.size - 2000
+  for edit watches in @watches {
+    @unpaid_steps += 1 + 10 * watches.size
+    watches.retain(watch => watch.lemma >= recent or @lemmas[watch.lemma].spread <= 4)
+  }
+}
