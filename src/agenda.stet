@@ -5,8 +5,8 @@ pub type Agenda { queue: List<u32>, places: List<Size>, open_end: Size }
 
 pub fn Agenda.new(pair_count: Size) -> Agenda {
   Agenda {
-    queue: List.filled_by(pair_count, at => u32(pair_count - 1 - at)),
-    places: List.filled_by(pair_count, pair => pair_count - 1 - pair),
+    queue: List.filled_by(pair_count, at => u32(at)),
+    places: List.filled_by(pair_count, pair => pair),
     open_end: pair_count,
   }
 }

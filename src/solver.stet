@@ -8,6 +8,8 @@ import ./puzzle { Literal, Matrix, Puzzle, opposite }
 import ./shape { share_area }
 import ./work { Budget }
 
+const conflicts_per_restart = 1000
+
 // Why a literal holds. `ring` has a face that lies between the literal's two.
 type Cause = guess | mark | ring(Face) | parity(u32) | lemma(u32)
 
@@ -20,7 +22,7 @@ data Lemma { literals: List<Literal>, spread: Size }
 data Watch { lemma: u32, blocker: Literal }
 
 // `level` counts the guesses that stood when the pair got its order.
-data Pair { level: u32 = 0, cause: Cause = :guess, last_held: Literal, is_seen: Bool = false }
+data Pair { level: u32 = 0, cause: Cause = :guess, is_seen: Bool = false }
 
 type Solver {
   model: read Model,
@@ -54,7 +56,7 @@ pub fn solve(model: Model, group: [Face], edit budget: Budget) -> Order? {
       if solver.guesses.is_empty() { return none }
       solver.learn(conflict)
       conflicts += 1
-      if conflicts % 100 == 0 { solver.restart(conflicts) }
+      if conflicts % conflicts_per_restart == 0 { solver.restart() }
     } else if solver.followed < solver.trail.size {
       solver.follow_next()
     } else if not solver.guess() {
@@ -74,7 +76,7 @@ fn Solver.new(model: Model, puzzle: Puzzle) -> Solver {
     model,
     puzzle,
     agenda: Agenda(count),
-    pairs: List.filled_by(count, pair => Pair { last_held: Literal(2 * pair) }),
+    pairs: List.filled(count, Pair {}),
     parities_of,
     holds: List.filled(2 * count, false),
     watches: List.filled(2 * count, List<Watch>()),
@@ -92,11 +94,12 @@ fn Solver.order(self) -> Order {
   Order { covered }
 }
 
+// Always puts the earlier face below, since such guesses agree with one another: they make pleats.
 // Returns false if every pair has its order.
 fn Solver.guess(edit self) -> Bool {
   pair = @agenda.next(pair => not @holds[2 * pair] and not @holds[2 * pair + 1]) else return false
   @guesses.push(@trail.size)
-  @assert(@pairs[pair].last_held, :guess)
+  @assert(2 * pair, :guess)
   true
 }
 
@@ -107,10 +110,13 @@ fn Solver.assert(edit self, literal: Literal, cause: Cause) {
     return
   }
 
-  @pairs[literal / 2] = Pair { level: u32(@guesses.size), cause, last_held: literal }
+  @pairs[literal / 2] = Pair { level: u32(@guesses.size), cause }
   @trail.push(literal)
   @toggle(literal)
 }
+
+// Takes a pair that has an order.
+fn Solver.held(self, pair: u32) -> Literal { 2 * pair + u32(@holds[2 * pair + 1]) }
 
 fn Solver.toggle(edit self, literal: Literal) {
   Fact { lower, upper } = @puzzle.fact(literal)
@@ -159,7 +165,7 @@ fn Solver.follow_parities(edit self, pair: u32) {
       @assert(if is_odd { last } else { opposite(last) }, :parity(id))
     }
 
-    if open_count == 0 and is_odd { @assert(opposite(@pairs[pair].last_held), :parity(id)) }
+    if open_count == 0 and is_odd { @assert(opposite(@held(pair)), :parity(id)) }
   }
 }
 
@@ -218,7 +224,7 @@ fn Solver.stays_on(edit self, lemma: u32, literal: Literal) -> Bool {
 
 // Returns the literals that made the step's own hold.
 fn Solver.premises(self, step: Step) -> List<Literal> {
-  is_other = step.literal / 2
+  own_pair = step.literal / 2
   match step.cause {
     :guess | :mark => []
     :ring(middle) => {
@@ -226,9 +232,9 @@ fn Solver.premises(self, step: Step) -> List<Literal> {
       [@puzzle.literal(lower, middle), @puzzle.literal(middle, upper)]
     }
     :parity(id) => @puzzle.parities[id].literals
-      .filter(literal => literal / 2 != is_other)
-      .map(literal => @pairs[literal / 2].last_held)
-    :lemma(id) => @lemmas[id].literals.filter(literal => literal / 2 != is_other)
+      .filter(literal => literal / 2 != own_pair)
+      .map(literal => @held(literal / 2))
+    :lemma(id) => @lemmas[id].literals.filter(literal => literal / 2 != own_pair)
   }
 }
 
@@ -286,12 +292,10 @@ fn Solver.watch(edit self, lemma: u32) {
   @watches[second].push(Watch { lemma, blocker: first })
 }
 
-// Starts guessing again, and now and then stops watching the old lemmas that span many guesses.
-fn Solver.restart(edit self, conflicts: Int) {
+// Starts guessing again, and stops watching the old lemmas that span many guesses.
+fn Solver.restart(edit self) {
   @undo_to(0)
-  if conflicts % 2000 != 0 { return }
-
-  recent = @lemmas.size - 2000
+  recent = @lemmas.size - 2 * conflicts_per_restart
   for edit watches in @watches {
     @unpaid_steps += 1 + 10 * watches.size
     watches.retain(watch => watch.lemma >= recent or @lemmas[watch.lemma].spread <= 4)
