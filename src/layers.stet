@@ -93,6 +93,24 @@ pub fn Order.is_inside(self, face: Face, fold: Fold) -> Bool {
     or (@is_below(fold.back, face) and @is_below(face, fold.front))
 }
 
+// The ways that an order can go wrong. Marks and folds are named by their positions in the model.
+pub type Fault =
+  | wrong_way(mark: Size)
+  // These cover one spot, and each lies below the next, and the last below the first.
+  | ring(Face, Face, Face)
+  | pierced(fold: Size, face: Face)
+  | interlocked(fold: Size, other: Size)
+
+// A fault is gone once any of these is cut away.
+pub fn Model.faces_in(self, fault: Fault) -> List<Face> {
+  match fault {
+    :wrong_way(mark) => [@marks[mark].lower, @marks[mark].upper]
+    :ring(a, b, c) => [a, b, c]
+    :pierced(fold, face) => [@folds[fold].front, @folds[fold].back, face]
+    :interlocked(a, b) => [@folds[a].front, @folds[a].back, @folds[b].front, @folds[b].back]
+  }
+}
+
 // Returns true if the order keeps the marks, and the paper doesn't pass through itself.
 pub fn Model.is_stacked_by(self, order: Order, edit budget: Budget) -> Bool {
   if not @marks.all(mark => order.has(mark)) { return false }
