@@ -1,6 +1,6 @@
 // Restates the rules for a group of faces as a puzzle: which way up does each overlapping pair go?
 import ./cells { Face }
-import ./layers { Fact, Fold, Model }
+import ./layers { Fact, Fault, Fold, Model }
 import ./work { Budget }
 
 // A pair has a number, and its two literals are twice that and the next. The even one puts the
@@ -23,15 +23,15 @@ pub fn Matrix.toggle(edit self, row: Face, column: Face) {
   @words[Int(row) * @row_size + column / 64] ^= u64(1) << (column % 64)
 }
 
-// An even number of the literals hold. A face that's across a fold is above both of its faces or
-// neither, and two folds interlock just when an odd number of their four pairs go one way.
-pub data Parity { literals: List<Literal> }
+// There's this fault if an odd number of the literals hold. A mark has one, which is the wrong way.
+// A face that's across a fold must be above both of its faces or neither, and two folds interlock
+// just when an odd number of their four pairs go one way.
+pub data Parity { literals: List<Literal>, fault: Fault }
 
 // `pairs` has what each even literal says, in order of the later face and then the earlier one.
 pub type Puzzle {
   pub readonly overlaps: Matrix,
   pub readonly pairs: List<Fact> = [],
-  pub readonly marks: List<Literal> = [],
   pub readonly parities: List<Parity> = [],
   // For each word of `overlaps`, this counts the pairs that come before its own.
   pairs_before: List<u32> = [],
@@ -40,7 +40,9 @@ pub type Puzzle {
 // The faces that aren't in the group are cut away. The group is in order.
 pub fn Puzzle.new(model: Model, group: [Face], edit budget: Budget) -> Puzzle {
   face_count = model.shapes.size
-  budget.spend(face_count * face_count + group.size * group.size + 10 * model.marks.size)
+  budget.spend(
+    face_count * face_count + group.size * group.size + 10 * (model.marks.size + model.folds.size)
+  )
   var puzzle = Puzzle { overlaps: Matrix(face_count) }
   for at, upper in group {
     for lower in group[..at] {
@@ -53,20 +55,27 @@ pub fn Puzzle.new(model: Model, group: [Face], edit budget: Budget) -> Puzzle {
 
   puzzle.count_pairs(face_count)
   is_kept = Set.of(group)
-  puzzle.marks = model.marks
-    .filter(mark => is_kept.has(mark.lower) and is_kept.has(mark.upper))
-    .map(mark => puzzle.literal(mark.lower, mark.upper))
+  for id, Fact { lower, upper } in model.marks {
+    if is_kept.has(lower) and is_kept.has(upper) {
+      puzzle.add_parity([puzzle.literal(upper, lower)], :wrong_way(id), edit budget)
+    }
+  }
 
-  folds = model.folds.filter(fold => is_kept.has(fold.front) and is_kept.has(fold.back))
-  for at, fold in folds {
+  folds = List
+    .filled_by(model.folds.size, id => (id, model.folds[id]))
+    .filter(((_, fold)) => is_kept.has(fold.front) and is_kept.has(fold.back))
+  for at, (id, fold) in folds {
     budget.spend(group.size + at)
     for face in group {
-      if model.is_across(face, fold) { puzzle.add_parity(fold, [face], edit budget) }
+      if model.is_across(face, fold) {
+        puzzle.add_parity(puzzle.over(fold, [face]), :pierced(id, face), edit budget)
+      }
     }
 
-    for other in folds[..at] {
+    for (other_id, other) in folds[..at] {
       if model.land_together(fold, other) {
-        puzzle.add_parity(fold, [other.front, other.back], edit budget)
+        literals = puzzle.over(fold, [other.front, other.back])
+        puzzle.add_parity(literals, :interlocked(id, other_id), edit budget)
       }
     }
   }
@@ -92,10 +101,14 @@ fn Puzzle.count_pairs(edit self, face_count: Size) {
   }
 }
 
-fn Puzzle.add_parity(edit self, fold: Fold, faces: [Face], edit budget: Budget) {
+fn Puzzle.add_parity(edit self, take literals: List<Literal>, fault: Fault, edit budget: Budget) {
   budget.spend(500)
-  literals = faces.flat_map(face => [@literal(fold.front, face), @literal(fold.back, face)])
-  @parities.push(Parity { literals })
+  @parities.push(Parity { literals, fault })
+}
+
+// Returns the literals that put each of the faces above each face of the fold.
+fn Puzzle.over(self, fold: Fold, faces: [Face]) -> List<Literal> {
+  faces.flat_map(face => [@literal(fold.front, face), @literal(fold.back, face)])
 }
 
 // Takes two faces that overlap.

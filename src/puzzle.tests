@@ -21,7 +21,9 @@ test "each literal names its own two faces, in a pile that's deeper than a word 
 test "a face that's cut away takes its marks and its folds with it" {
   design = "sheet 5 1\nV 2,0 2,1\nV 3,0 3,1"
   whole = puzzle_of(design, [0, 1, 2])
-  expect (whole.pairs.size, whole.marks.size, whole.parities.size) == (3, 2, 2)
+  expect whole.pairs.size == 3
+  expect whole.parities.map(parity => parity.fault)
+    == [:wrong_way(0), :wrong_way(1), :pierced(0, 2), :pierced(1, 0)]
   cut = puzzle_of(design, [0, 2])
-  expect (cut.pairs.size, cut.marks.size, cut.parities.size) == (1, 0, 0)
+  expect cut.pairs.size == 1 and cut.parities.is_empty()
 }

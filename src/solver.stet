@@ -5,24 +5,28 @@ import ./agenda { Agenda }
 import ./cells { Face }
 import ./layers { Fact, Model, Order }
 import ./puzzle { Literal, Matrix, Puzzle, opposite }
+import ./refutation { Deduction, Reason }
 import ./shape { share_area }
 import ./work { Budget }
+
+pub type Answer = order(Order) | refutation(List<refutation.Lemma>)
 
 const conflicts_per_restart = 1000
 
 // Why a literal holds. `ring` has a face that lies between the literal's two.
-type Cause = guess | mark | ring(Face) | parity(u32) | lemma(u32)
+type Cause = guess | ring(Face) | parity(u32) | lemma(u32)
 
 data Step { literal: Literal, cause: Cause }
 
-// The literals can't all hold. The first two are watched, and `spread` counts their guesses.
-data Lemma { literals: List<Literal>, spread: Size }
+// The literals can't all hold, as the steps show. The first two are watched, and `spread` counts
+// the guesses that they came from.
+data Lemma { literals: List<Literal>, steps: List<Step>, spread: Size }
 
 // A lemma doesn't have to be looked at while its `blocker` is false.
 data Watch { lemma: u32, blocker: Literal }
 
-// `level` counts the guesses that stood when the pair got its order.
-data Pair { level: u32 = 0, cause: Cause = :guess, is_seen: Bool = false }
+// `level` counts the guesses that stood when the pair got its order, at `position` on the trail.
+data Pair { level: u32 = 0, position: u32 = 0, cause: Cause = :guess, is_seen: Bool = false }
 
 type Solver {
   model: read Model,
@@ -45,22 +49,25 @@ type Solver {
   unpaid_steps: Int = 0,
 }
 
-// Returns none if the group, which is in order, can't be stacked.
-pub fn solve(model: Model, group: [Face], edit budget: Budget) -> Order? {
+// The group is in order, and the other faces are cut away.
+pub fn solve(model: Model, group: [Face], edit budget: Budget) -> Answer {
   puzzle = Puzzle(model, group, edit budget)
   var solver = Solver(model, puzzle), conflicts = 0
-  for mark in puzzle.marks { solver.assert(mark, :mark) }
+  for id, parity in puzzle.parities {
+    if parity.literals is [wrong_way] { solver.assert(opposite(wrong_way), :parity(u32(id))) }
+  }
+
   loop {
     budget.spend(replace(edit solver.unpaid_steps, 0))
     if solver.conflict.take() is some(conflict) {
-      if solver.guesses.is_empty() { return none }
+      if solver.guesses.is_empty() { return :refutation(solver.refutation(conflict)) }
       solver.learn(conflict)
       conflicts += 1
       if conflicts % conflicts_per_restart == 0 { solver.restart() }
     } else if solver.followed < solver.trail.size {
       solver.follow_next()
     } else if not solver.guess() {
-      return solver.order()
+      return :order(solver.order())
     }
   }
 }
@@ -110,7 +117,13 @@ fn Solver.assert(edit self, literal: Literal, cause: Cause) {
     return
   }
 
-  @pairs[literal / 2] = Pair { level: u32(@guesses.size), cause }
+  // What needs no guess becomes a lemma, so that other lemmas can use it in a single step.
+  var pair = Pair { level: u32(@guesses.size), position: u32(@trail.size), cause }
+  if pair.level == 0 {
+    pair.cause = :lemma(@add_lemma([opposite(literal)], [], Step { literal, cause }))
+  }
+
+  @pairs[literal / 2] = pair
   @trail.push(literal)
   @toggle(literal)
 }
@@ -226,7 +239,7 @@ fn Solver.stays_on(edit self, lemma: u32, literal: Literal) -> Bool {
 fn Solver.premises(self, step: Step) -> List<Literal> {
   own_pair = step.literal / 2
   match step.cause {
-    :guess | :mark => []
+    :guess => []
     :ring(middle) => {
       Fact { lower, upper } = @puzzle.fact(step.literal)
       [@puzzle.literal(lower, middle), @puzzle.literal(middle, upper)]
@@ -245,7 +258,8 @@ fn Solver.step_of(self, literal: Literal) -> Step {
 // Traces the conflict back until one literal stands for all that followed the last guess. Then it
 // goes back to where the lemma first rules that literal out.
 fn Solver.learn(edit self, conflict: Step) {
-  var seen = List<u32>(), earlier = List<Literal>(), pending = 0, at = @trail.size
+  var seen = List<u32>(), earlier = List<Literal>(), traced = List<Literal>()
+  var pending = 0, at = @trail.size
   var premises = @premises(conflict) + [opposite(conflict.literal)]
   loop {
     @unpaid_steps += 30 + 5 * premises.size
@@ -262,19 +276,19 @@ fn Solver.learn(edit self, conflict: Step) {
       else panic("a conflict follows from the last guess")
     pending -= 1
     if pending == 0 { break }
+    traced.push(@trail[at])
     premises = @premises(@step_of(@trail[at]))
   }
 
-  earlier.retain(literal => not @is_implied(literal))
-  earlier.sort_by(literal => -Int(@pairs[literal / 2].level))
-  levels = earlier.map(literal => @pairs[literal / 2].level)
-  literals: List<Literal> = [@trail[at]] + earlier
+  var literals: List<Literal> = [@trail[at]]
+  for literal in earlier.sorted_by(literal => -Int(@pairs[literal / 2].level)) {
+    if @is_implied(literal) { traced.push(literal) } else { literals.push(literal) }
+  }
+
+  id = @add_lemma(literals, traced, conflict)
   for pair in seen { @pairs[pair].is_seen = false }
   @agenda.promote(seen)
-  @undo_to(levels.first() else 0)
-
-  id = u32(@lemmas.size)
-  @lemmas.push(Lemma { literals, spread: 1 + levels.chunks_by(level => level).size })
+  @undo_to(if literals.get(1) is some(second) { @pairs[second / 2].level } else { 0 })
   @watch(id)
   @assert(opposite(literals[0]), :lemma(id))
 }
@@ -284,6 +298,21 @@ fn Solver.is_implied(self, literal: Literal) -> Bool {
   step = @step_of(literal)
   step.cause is not :guess
     and @premises(step).all(each => @pairs[each / 2].is_seen or @pairs[each / 2].level == 0)
+}
+
+// From the literals, `traced` follows, and then the conflict.
+fn Solver.add_lemma(edit self, literals: [Literal], traced: [Literal], conflict: Step) -> u32 {
+  var used = @premises(conflict) + [opposite(conflict.literal)]
+  for literal in traced { used.append(@premises(@step_of(literal))) }
+
+  var derived = used.filter(literal => @holds[literal] and @pairs[literal / 2].level == 0) + traced
+  derived.sort_by(literal => @pairs[literal / 2].position)
+  derived.dedup()
+  steps = derived.map(literal => @step_of(literal)) + [conflict]
+  spread = literals.chunks_by(literal => @pairs[literal / 2].level).size
+  @unpaid_steps += 300 + 5 * used.size + 50 * (literals.size + steps.size)
+  @lemmas.push(Lemma { literals, steps, spread })
+  u32(@lemmas.size - 1)
 }
 
 fn Solver.watch(edit self, lemma: u32) {
@@ -300,4 +329,34 @@ fn Solver.restart(edit self) {
     @unpaid_steps += 1 + 10 * watches.size
     watches.retain(watch => watch.lemma >= recent or @lemmas[watch.lemma].spread <= 4)
   }
+}
+
+// Takes a conflict that needed no guess, and returns just the lemmas that led to it.
+fn Solver.refutation(edit self, conflict: Step) -> List<refutation.Lemma> {
+  var needed: List<u32> = [@add_lemma([], [], conflict)], is_listed = BitSet(), done = 0
+  while needed.get(done) is some(id) {
+    for step in @lemmas[id].steps {
+      if step.cause is :lemma(used) and is_listed.add(used) { needed.push(used) }
+    }
+
+    done += 1
+  }
+
+  needed.sort()
+  needed.map(id => refutation.Lemma {
+    supposed: @lemmas[id].literals.map(literal => @puzzle.fact(literal)),
+    deductions: @lemmas[id].steps.map(step => @deduction(step, needed)),
+  })
+}
+
+fn Solver.deduction(self, step: Step, needed: [u32]) -> Deduction {
+  fact = @puzzle.fact(step.literal)
+  reason: Reason = match step.cause {
+    :guess => panic("a guess is never traced back")
+    :ring(middle) => :fault(:ring(fact.lower, middle, fact.upper))
+    :parity(id) => :fault(@puzzle.parities[id].fault)
+    :lemma(id) => :lemma(needed.partition_point(each => each < id))
+  }
+
+  Deduction { fact, reason }
 }

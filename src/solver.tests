@@ -16,15 +16,50 @@ test "a group is stacked just when the model can stack it" {
     group = model.faces().filter(_ => round % 2 == 0 or rng.below(5) > 0)
     paper = Paper(drawn, folded.faces.map(face => face.outline))
     var budget = Budget { steps: 100_000_000 }
-    if solve(model, group, edit budget) is some(order) {
-      expect paper.can_stack(group.map(face => Int(face)))
-      expect group != model.faces() or model.is_stacked_by(order, edit budget)
-      stacked += 1
-    } else {
-      expect not paper.can_stack(group.map(face => Int(face)))
-      collisions += 1
+    answer = solve(model, group, edit budget)
+    expect (answer is :order(_)) == paper.can_stack(group.map(face => Int(face)))
+    match answer {
+      :order(order) => {
+        expect group != model.faces() or model.is_stacked_by(order, edit budget)
+        stacked += 1
+      }
+      :refutation(lemmas) => {
+        expect refutation.refutes(model, group, lemmas, edit budget)
+        collisions += 1
+      }
     }
   }
 
   expect stacked > 50 and collisions > 50
+}
+
+// These are too deep for the model, and take many lemmas.
+test "each answer for a partly marked map passes its check" {
+  set_time_limit(120s)
+  var rng = random.new(5), stacked = 0, collisions = 0
+  for _ in 0..80 {
+    var design = "sheet 6 6\n"
+    for i in 1..6 {
+      for j in 0..6 {
+        [down, across] = List.filled_by(2, _ => Char("MV????"[rng.below(6)])) else panic("two")
+        design.add("{down} {i},{j} {i},{j + 1}\n{across} {j},{i} {j + 1},{i}\n")
+      }
+    }
+
+    found = analysis.analyze(design)
+    model = Model.of(found.mesh, found.folded else panic("the angles are sound"))
+    var budget = Budget { steps: 1_000_000_000 }
+    match solve(model, model.faces(), edit budget) {
+      :order(order) => {
+        expect model.is_stacked_by(order, edit budget)
+        stacked += 1
+      }
+      :refutation(lemmas) => {
+        expect refutation.refutes(model, model.faces(), lemmas, edit budget)
+        collisions += 1
+      }
+    }
+  }
+
+  expect stacked > 10 and collisions > 10
 }
