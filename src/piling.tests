@@ -84,6 +84,15 @@ pub fn Paper.is_stacked(self, piles: [List<Int>]) -> Bool {
   piles.all(a => piles.all(b => agree(a, b)))
 }
 
+// Takes each different pile once, as `faces` lists them.
+pub fn Paper.is_stacked_as(self, listed: [List<Int>]) -> Bool {
+  piles = @places.values().filter_map(layers => {
+    copy listed.first_where(pile => pile.sorted() == layers.keys().sorted())
+  })
+
+  piles.size == @places.size and @is_stacked(piles) and Set.of(piles).keys().sorted() == listed
+}
+
 // Tries every height for each face of the group, in every place, with the other faces cut away.
 pub fn Paper.can_stack(self, group: [Int]) -> Bool {
   var places = List<Map<Int, Layer>>()

@@ -41,7 +41,9 @@ pub type Puzzle {
 pub fn Puzzle.new(model: Model, group: [Face], edit budget: Budget) -> Puzzle {
   face_count = model.shapes.size
   budget.spend(
-    face_count * face_count + group.size * group.size + 10 * (model.marks.size + model.folds.size)
+    face_count * face_count / 8
+      + 3 * group.size * group.size
+      + 10 * (model.marks.size + model.folds.size)
   )
   var puzzle = Puzzle { overlaps: Matrix(face_count) }
   for at, upper in group {

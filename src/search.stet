@@ -1,0 +1,86 @@
+// Settles whether the layers can be stacked. The solver only proposes, and the checks decide.
+import ./cells { Cell, Face }
+import ./layers { Model, Order }
+import ./refutation { Lemma }
+import ./solver
+import ./work { Budget }
+
+// Each cell's faces are a pile, from the bottom up.
+pub data Stack { order: Order, cells: List<Cell> }
+
+pub type Verdict =
+  | stacked(Stack)
+  // These faces, which are in order, can't be stacked even with the others cut away.
+  | collision(group: List<Face>)
+  | gave_up
+
+pub fn settle(model: Model, max_steps: Int) -> Verdict {
+  var budget = Budget { steps: max_steps }
+  search(model, edit budget) catch _ { :gave_up }
+}
+
+fn search(model: Model, edit budget: Budget) -> Verdict {
+  match solver.solve(model, model.faces(), edit budget) {
+    :order(order) => {
+      if not model.is_stacked_by(order, edit budget) { panic("the order that was found fails") }
+      :stacked(Stack { order, cells: piled_cells(model, order, edit budget) })
+    }
+    :refutation(lemmas) => {
+      group = blamed_by(model, lemmas, edit budget)
+      :collision(narrowed(model, group, edit budget))
+    }
+  }
+}
+
+fn piled_cells(model: Model, order: Order, edit budget: Budget) -> List<Cell> {
+  var piled = cells.cut(model.shapes, edit budget)
+  for edit cell in piled {
+    budget.spend(50 * cell.faces.size)
+    cell.faces.sort_with((a, b) => order.is_below(a, b))
+  }
+
+  piled
+}
+
+// Returns the faces that the argument is about.
+fn blamed_by(model: Model, lemmas: [Lemma], edit budget: Budget) -> List<Face> {
+  var named = Set<Face>()
+  for lemma in lemmas {
+    for deduction in lemma.deductions {
+      if deduction.reason is :fault(fault) { named.extend(model.faces_in(fault)) }
+    }
+  }
+
+  group = named.keys().sorted()
+  if not refutation.refutes(model, group, lemmas, edit budget) {
+    panic("the argument for a collision fails")
+  }
+
+  group
+}
+
+// Tries the group without each of its faces. One that's needed is needed in any smaller group too.
+// If the work runs out, the group so far still collides.
+fn narrowed(model: Model, take group: List<Face>, edit budget: Budget) -> List<Face> {
+  for spare in copy group {
+    if not group.has(spare) { continue }
+
+    others = group.filter(face => face != spare)
+    smaller = blame_within(model, others, edit budget) catch _ { return group }
+    if smaller is some(found) { group = found }
+  }
+
+  group
+}
+
+fn blame_within(model: Model, group: [Face], edit budget: Budget) -> List<Face>? {
+  :refutation(lemmas) = solver.solve(model, group, edit budget) else return none
+  blamed_by(model, lemmas, edit budget)
+}
+
+// Returns each different pile once, in order.
+pub fn Stack.piles(self) -> List<List<Face>> {
+  var piles = @cells.map(cell => cell.faces).sorted()
+  piles.dedup()
+  piles
+}

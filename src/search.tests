@@ -1,0 +1,56 @@
+import random
+import ./analysis
+import ./piling { Paper }
+import ./samples
+
+const plenty = 1_000_000_000
+
+fn model_of(design: Str) -> Model {
+  found = analysis.analyze(design)
+  Model.of(found.mesh, found.folded else panic("the angles are sound"))
+}
+
+test "the piles are the model's, and a group to blame has no face to spare" (seed: u32) {
+  set_time_limit(120s)
+  var rng = random.new(seed)
+  for _ in 0..10 {
+    drawn = samples.small_design(edit rng)
+    folded = analysis.analyze(drawn.text()).folded else panic("the angles are sound")
+    if folded.faces.size > 12 { continue }
+
+    paper = Paper(drawn, folded.faces.map(face => face.outline))
+    match settle(model_of(drawn.text([1, 100_000_001][rng.below(2)])), plenty) {
+      :stacked(stack) => expect paper.is_stacked_as(stack.piles().map(pile => numbers(pile)))
+      :collision(blamed) => {
+        group = numbers(blamed)
+        expect group.is_sorted() and not paper.can_stack(group)
+        expect group.all(spare => paper.can_stack(group.filter(face => face != spare)))
+      }
+      :gave_up => expect false
+    }
+  }
+}
+
+fn numbers(faces: [Face]) -> List<Int> { faces.map(face => Int(face)) }
+
+test "too little work never changes the answer, and leaves a group that still collides" {
+  var kinds = Set<Text>()
+  colliding = model_of("sheet 7 1\nM 1,0 1,1\nV 3,0 3,1\nV 4,0 4,1\nV 5,0 5,1")
+  stackable = model_of("sheet 5 1\nV 2,0 2,1\n? 3,0 3,1")
+  for steps in 0..100_000 by 250 {
+    match settle(colliding, steps) {
+      :stacked(_) => expect false
+      :collision(group) => {
+        expect [1, 2, 3, 4].all(face => group.has(Face(face)))
+        kinds.add("collision")
+      }
+      :gave_up => kinds.add("gave up")
+    }
+
+    verdict = settle(stackable, steps)
+    expect verdict is :gave_up or verdict == settle(stackable, plenty)
+    if verdict is :stacked(_) { kinds.add("stacked") }
+  }
+
+  expect kinds.size == 3
+}
