@@ -3,10 +3,12 @@ import ./completion { Completion }
 import ./faces
 import ./folding { Folded }
 import ./grid { Point }
+import ./layers { Model, Order }
 import ./meetings { Trouble }
 import ./mesh { Mesh }
 import ./pattern { Direction, Stroke }
 import ./placement { unmoved }
+import ./search { Verdict }
 
 pub data Analysis {
   mesh: Mesh,
@@ -15,6 +17,8 @@ pub data Analysis {
   troubles: List<Trouble>,
   // Directions don't affect where the faces land, so this is only none if some angles are wrong.
   folded: Folded?,
+  // This is none unless it was asked for, and the local tests found no trouble.
+  layers: Verdict?,
 }
 
 // Wherever the designer marked a direction, the creases end up with that direction.
@@ -28,7 +32,8 @@ pub spec fn Analysis.keeps_marks(self, strokes: [Stroke]) -> Bool {
   }
 }
 
-pub fn analyze(design: Str) -> Analysis {
+// With `max_steps`, it searches for an order of the layers too.
+pub fn analyze(design: Str, max_steps: Int? = none) -> Analysis {
   claim if succeeds {
     pattern.parse(design) returns written
       and result.mesh.sheet == written.sheet
@@ -57,7 +62,27 @@ pub fn analyze(design: Str) -> Analysis {
     none
   }
 
-  Analysis { mesh: split, directions, troubles, folded }
+  var found = Analysis { mesh: split, directions, troubles, folded, layers: none }
+  if max_steps is some(steps) and found.troubles.is_empty() {
+    paper = found.folded else panic("wrong angles are trouble")
+    verdict = search.settle(Model.of(found.mesh, paper), steps)
+    if verdict is :stacked(stack) {
+      found.directions = directions_in(found.mesh, paper, stack.order)
+    }
+
+    found.layers = verdict
+  }
+
+  found
+}
+
+fn directions_in(mesh: Mesh, folded: Folded, order: Order) -> List<Direction?> {
+  directions = List.filled_by(mesh.creases.size, id => some(order.direction_of(folded, id)))
+  if not completion.the_rest_pass(mesh, directions, List.filled(mesh.vertices.size, false)) {
+    panic("paper that stacks passes the local tests")
+  }
+
+  directions
 }
 
 // Returns where a meeting of creases lands.

@@ -87,7 +87,7 @@ fn is_stranded(mesh: Mesh, is_troubled: [Bool], crease: Crease) -> Bool {
 }
 
 // The solver only proposes directions, and the local test has the last word.
-fn the_rest_pass(mesh: Mesh, directions: [Direction?], is_troubled: [Bool]) -> Bool {
+pub fn the_rest_pass(mesh: Mesh, directions: [Direction?], is_troubled: [Bool]) -> Bool {
   claim if result and is_troubled.size == mesh.vertices.size {
     every id, vertex in mesh.vertices {
       if is_inside(mesh, vertex) { is_troubled[id] or passes(mesh, directions, id) }

@@ -7,21 +7,28 @@ import ./mesh
 import ./pattern
 import ./picture
 import ./report
+import ./search
 
 // Checks a grid-based crease pattern. FILE may be - for standard input. It has a line such as
 // "sheet 4 4", and then one such as "M 0,0 4,4" for each crease: M for a mountain, V for a valley,
 // or ? if it's unmarked.
+data Options {
+  layers: Bool,  // search for directions and an order of the layers that avoid a collision
+  command: Command,
+}
+
 type Command =
   | check(file: cli.FileOrDash)     // report the troublesome points
   | complete(file: cli.FileOrDash)  // print the design with its missing directions filled in
   | faces(file: cli.FileOrDash)     // list where each face lands
   | draw(file: cli.FileOrDash)      // print the sheet and its silhouette as an SVG picture
 
-Command is cli.Cli
+Options is cli.Cli { command as "COMMAND" }
 
 const trouble_found: u8 = 1
 const invalid_input: u8 = 2
 const output_lost: u8 = 3
+const search_gave_up: u8 = 4
 
 data InvalidInput { message: Text }
 
@@ -33,8 +40,8 @@ fn read_design(file: cli.FileOrDash) -> Text {
   bytes.into_text() else fail InvalidInput { message: "the design isn't UTF-8 text" }
 }
 
-fn analyze(design: Str) -> Analysis {
-  analysis.analyze(design) catch e {
+fn analyze(design: Str, max_steps: Int? = none) -> Analysis {
+  analysis.analyze(design, max_steps) catch e {
     message = match e {
       pattern.InvalidLine(line) => "line {line.line_number}: {line.mistake.message}"
       mesh.Contradiction(lines) =>
@@ -51,9 +58,9 @@ fn Command.file(self) -> cli.FileOrDash {
   }
 }
 
-fn run(command: Command) -> u8 {
-  // A verdict never goes out without the warning about layers.
-  claim if succeeds and result != output_lost {
+fn run(command: Command, max_steps: Int?) -> u8 {
+  // Unless the layers were settled, a verdict never goes out without the warning about them.
+  claim if succeeds and result != output_lost and (max_steps is none or result == search_gave_up) {
     if command is :check(_) {
       io.printed() is some(text) and text.ends_with("{report.caveat}\n")
     } else {
@@ -61,17 +68,24 @@ fn run(command: Command) -> u8 {
     }
   }
 
-  // The exit code and the completed design come from the analysis of the design that was read.
+  // The exit code and all that's said come from the analysis of the design that was read.
   claim if succeeds and result != output_lost {
     any read_design(_) returned design {
-      analysis.analyze(design) returns found
-        and (result == 0) == found.troubles.is_empty()
+      analysis.analyze(design, max_steps) returns found
+        and (result == 0)
+          == (found.troubles.is_empty() and found.layers is none | some(:stacked(_)))
+        and (result == search_gave_up) == (found.layers is some(:gave_up))
         and if command is :complete(_) { io.printed() == report.completed(design, found).bytes }
+        and if command is :check(_) {
+          io.printed() == report.check(found).bytes
+        } else {
+          any tell(_, message) returned _ { message == report.summary(found) }
+        }
     }
   }
 
   design = read_design(command.file())
-  found = analyze(design)
+  found = analyze(design, max_steps)
   output = match command {
     :check(_) => report.check(found)
     :complete(_) => report.completed(design, found)
@@ -83,8 +97,17 @@ fn run(command: Command) -> u8 {
     return tell(output_lost, "the output is incomplete: {e}")
   }
 
-  exit_code = if found.troubles.is_empty() { 0 } else { trouble_found }
+  exit_code = exit_code_for(found)
   if command is :check(_) { exit_code } else { tell(exit_code, report.summary(found)) }
+}
+
+fn exit_code_for(found: Analysis) -> u8 {
+  if not found.troubles.is_empty() { return trouble_found }
+  match found.layers {
+    none | some(:stacked(_)) => 0
+    some(:collision(_)) => trouble_found
+    some(:gave_up) => search_gave_up
+  }
 }
 
 // Prints the message on standard error, with any control characters escaped, and returns the code.
@@ -93,6 +116,7 @@ fn tell(exit_code: u8, message: Str) -> u8 {
 }
 
 fn main() -> u8 {
-  command = cli.read<Command>("creases") catch e { return cli.report(e) }
-  run(command) catch e { tell(invalid_input, e.message) }
+  options = cli.read<Options>("creases") catch e { return cli.report(e) }
+  max_steps = if options.layers { some(search.max_steps) } else { none }
+  run(options.command, max_steps) catch e { tell(invalid_input, e.message) }
 }

@@ -146,3 +146,105 @@ test "a crease that follows a comment and a lone CR isn't ignored" with scenario
     expect run_command("complete -", input: "sheet 2 2\n? 0,0 2,2 # mine\rM 0,0 2,2\n") == refused
   })
 }
+
+const passes = "creases: Every meeting passes the local tests."
+const can_stack = "{passes} The layers can be stacked without colliding.\n"
+const collides = "{passes} No order of the layers avoids a collision.\n"
+
+test "complete only keeps the layers apart with --layers" with scenarios {
+  design = "sheet 5 1\nV 2,0 2,1\n? 3,0 3,1\n"
+  with_tool(() => {
+    expect run_command("complete --layers -", input: design) == CommandResult {
+      stdout: "{design}\n# Filled in. The layers can be stacked without colliding.\nM 3,0 3,1\n",
+      stderr: can_stack,
+    }
+
+    expect run_command("complete -", input: design) == CommandResult {
+      stdout: "{design}\n# Filled in. {report.caveat}\nV 3,0 3,1\n",
+      stderr: all_pass,
+    }
+  })
+}
+
+test "complete adds nothing to a design that must collide" with scenarios {
+  design = "sheet 5 2\n? 0,1 0.5,0.5\nV 0,0 2,2\n? 0.5,0.5 1,0\nV 1,0 3,2\nV 2,0 4,2\n"
+  with_tool(() => {
+    expect run_command("complete --layers -", input: design)
+      == CommandResult { exit_code: 1, stdout: design, stderr: collides }
+    expect run_command("faces --layers -", input: design) == CommandResult {
+      exit_code: 1,
+      stdout: run_command("faces -", input: design).stdout,
+      stderr: collides,
+    }
+  })
+}
+
+test "faces lists the piles of a huge sheet" with scenarios {
+  design = "sheet 1000000000 1\nV 400000000,0 400000000,1\n? 600000000,0 600000000,1\n"
+  with_tool(() => {
+    expect run_command("faces --layers -", input: design) == CommandResult {
+      stdout: run_command("faces -", input: design).stdout + "pile 1\npile 1 2 3\npile 3\n",
+      stderr: can_stack,
+    }
+  })
+}
+
+const windmill: [u8] = embed "../designs/windmill.txt"
+
+test "a twist's flaps may overlap in a ring" with scenarios {
+  with_tool(() => {
+    expect run_command("faces --layers -", input: windmill) == CommandResult {
+      stdout: run_command("faces -", input: windmill).stdout + """
+        pile 1 2
+        pile 1 2 6 5
+        pile 1 5
+        pile 4 3
+        pile 4 3 1 5
+        pile 4 5
+        pile 6 5
+        pile 6 9
+        pile 6 9 8 5
+        pile 8 5
+        pile 8 7
+        pile 8 7 4 5
+
+        """,
+      stderr: can_stack,
+    }
+  })
+}
+
+// Returns what `check` prints without --layers, with this in place of the warning.
+fn check_ending_with(design: Str, ending: Str) -> Text {
+  run_command("check -", input: design).stdout.replace(report.caveat, ending)
+}
+
+test "check says that the layers can be stacked, or lists the faces to blame" with scenarios {
+  waterbomb = "sheet 4 4\nM 0,0 4,4\nM 0,4 4,0\n? 0,2 4,2\n"
+  strip = "sheet 7 1\nM 1,0 1,1\nV 3,0 3,1\nV 4,0 4,1\nV 5,0 5,1\n"
+  with_tool(() => {
+    expect run_command("check --layers -", input: waterbomb) == CommandResult {
+      stdout: check_ending_with(waterbomb, "The layers can be stacked without colliding."),
+    }
+
+    expect run_command("check --layers -", input: strip) == CommandResult {
+      exit_code: 1,
+      stdout: check_ending_with(strip, """
+        No order of the layers avoids a collision.
+        Face 2: 1,0 3,0 3,1 1,1
+        Face 3: 3,0 4,0 4,1 3,1
+        Face 4: 4,0 5,0 5,1 4,1
+        Face 5: 5,0 7,0 7,1 5,1
+        """),
+    }
+  })
+}
+
+test "--layers changes nothing when the local tests find trouble" with scenarios {
+  command = each("check", "complete", "faces", "draw")
+  design = each("sheet 2 2\nV 0,1 2,1\nV 1,0 1,2\n", "sheet 3 2\n? 1,0 1,1\n? 2,0 2,2\n")
+  with_tool(() => {
+    without = run_command("{command} -", input: design)
+    expect without.exit_code == 1 and run_command("{command} --layers -", input: design) == without
+  })
+}

@@ -54,7 +54,7 @@ pub fn svg(analysis: Analysis) -> Text {
     {folded_panel}
     {draw_legend()}
     <text x="40" y="622" font-weight="bold">{report.verdict(analysis)}</text>
-    <text x="40" y="646">{report.caveat}</text>
+    <text x="40" y="646">{report.on_layers(analysis, " ")}</text>
     </svg>
 
     """

@@ -10,10 +10,25 @@ import ./star { Flaw }
 
 pub const caveat = "Passing the local tests doesn't prove that the layers can't collide."
 
+pub const stacked = "The layers can be stacked without colliding."
+pub const collision = "No order of the layers avoids a collision."
+pub const gave_up = "The search for an order of the layers gave up."
+
 pub const no_folded_position = "The faces have no folded position until the angles are mended."
 
+// Returns what may be said of the layers. If that's two sentences, `gap` goes between them.
+pub fn on_layers(analysis: Analysis, gap: Str) -> Text {
+  match analysis.layers {
+    none => caveat
+    some(:stacked(_)) => stacked
+    some(:collision(_)) => collision
+    some(:gave_up) => "{gave_up}{gap}{caveat}"
+  }
+}
+
 pub fn check(analysis: Analysis) -> Text {
-  claim result.ends_with("{caveat}\n")
+  claim if analysis.layers is none | some(:gave_up) { result.ends_with("{caveat}\n") }
+  claim result.ends_with(closing_lines(analysis))
 
   mesh = analysis.mesh
   meeting_count = mesh.vertices.count(vertex => not mesh.sheet.is_on_edge(vertex.at))
@@ -28,7 +43,16 @@ pub fn check(analysis: Analysis) -> Text {
     text.add("{spaced(points)}: {explain(trouble)}\n")
   }
 
-  text + "{verdict(analysis)}\n{caveat}\n"
+  text + "{verdict(analysis)}\n" + closing_lines(analysis)
+}
+
+fn closing_lines(analysis: Analysis) -> Text {
+  text = on_layers(analysis, "\n") + "\n"
+  if analysis.layers is some(:collision(group)) and analysis.folded is some(folded) {
+    text + group.map(face => "Face {face + 1}: {spaced(folded.faces[face].outline)}\n").join("")
+  } else {
+    text
+  }
 }
 
 fn describe_folded(analysis: Analysis, folded: Folded) -> Text {
@@ -78,26 +102,32 @@ spec fn lists_filled_in(lines: [List<u8>], analysis: Analysis, crease_count: Int
 // It reads back with those directions, since a mark holds over an unmarked crease.
 pub fn completed(design: Str, analysis: Analysis) -> Text {
   claim result.starts_with(design)
-  claim lists_filled_in(
-    result.bytes[design.size..].line_list(),
-    analysis,
-    analysis.mesh.creases.size,
-  )
-  claim result == design or (result[design.size] == '\n' and result.contains(caveat))
+  claim if analysis.layers is some(:collision(_) | :gave_up) {
+    result == design
+  } else {
+    lists_filled_in(result.bytes[design.size..].line_list(), analysis, analysis.mesh.creases.size)
+  }
+
+  claim result == design
+    or (result[design.size] == '\n'
+      and result.contains(if analysis.layers is none { caveat } else { stacked }))
+
+  if analysis.layers is some(:collision(_) | :gave_up) { return design }
 
   added = filled_in_lines(analysis)
   if added.is_empty() { return design }
   gap = if design.ends_with("\n") { "\n" } else { "\n\n" }
-  spec heading = gap.bytes + "# Filled in. " + caveat + "\n"
+  remark = if analysis.layers is none { caveat } else { stacked }
+  spec heading = gap.bytes + "# Filled in. " + remark + "\n"
   proof notation.lines_join(heading, added)
   prove every line in heading.line_list() { words_in(line).size == 0 }
-  design + "{gap}# Filled in. {caveat}\n{added}"
+  design + "{gap}# Filled in. {remark}\n{added}"
 }
 
 // However an added line is read, it doesn't lie over any part of a crease that the designer marked.
-pub proof fn added_lines_avoid_marks(design: Str, marked: Stroke, added: Stroke) {
+pub proof fn added_lines_avoid_marks(design: Str, max_steps: Int?, marked: Stroke, added: Stroke) {
   claim if pattern.parse(design) returns written
-      and analysis.analyze(design) returns found
+      and analysis.analyze(design, max_steps) returns found
       and completed(design, found) returns text {
     every line in text.bytes[design.size..].line_list() {
       if written.strokes.has(marked)
@@ -141,13 +171,19 @@ fn line_for(direction: Direction, from: Point, to: Point) -> Text {
   "{direction.letter} {first} {second}"
 }
 
-// Lists each face's corners on the flat sheet, and where the same corners land.
+// Lists each face's corners on the flat sheet, and where the same corners land. Any piles follow.
 pub fn faces(analysis: Analysis) -> Text {
   folded = analysis.folded else return ""
   var text = ""
   for face in folded.faces {
     side = if face.placement.is_turned_over() { "back " } else { "front" }
     text.add("{side} {spaced(face.outline)} -> {spaced(face.landed)}\n")
+  }
+
+  if analysis.layers is some(:stacked(stack)) {
+    for pile in stack.piles() {
+      text.add("pile {pile.map(face => "{face + 1}").join(" ")}\n")
+    }
   }
 
   text
@@ -157,9 +193,10 @@ fn spaced(points: [Point]) -> Text { points.map(point => point.text()).join(" ")
 
 // Sums up a run whose output goes to a file or to another program.
 pub fn summary(analysis: Analysis) -> Text {
-  claim result.ends_with(caveat)
+  claim if analysis.layers is none | some(:gave_up) { result.ends_with(caveat) }
+  claim result.ends_with(on_layers(analysis, " "))
 
-  "{verdict(analysis)} {caveat}"
+  "{verdict(analysis)} {on_layers(analysis, " ")}"
 }
 
 pub fn verdict(analysis: Analysis) -> Text {

@@ -1,7 +1,9 @@
 import random
 import ./analysis
 import ./mesh
+import ./piling
 import ./samples
+import ./search
 import ./tiles
 
 test "a completed design reads back with the same directions" (seed: u32, is_sound: Bool) {
@@ -84,4 +86,43 @@ test "a trapped wedge is named, though the mountains and valleys differ by two" 
   found = analysis.analyze("sheet 2 2\nM 1,1 2,1\nM 1,1 2,2\nM 1,1 0,2\nV 1,1 1,0")
   expect check(found)
     .contains("\n1,1: a smallest wedge is trapped between creases that fold the same way\n")
+}
+
+test "giving up is followed by the warning, and nothing is filled in or piled" {
+  design = "sheet 5 1\nV 2,0 2,1\n? 3,0 3,1\n"
+  (plain, found) = (analysis.analyze(design), analysis.analyze(design, 10))
+  sentence = "The search for an order of the layers gave up."
+  expect check(found) == check(plain).replace(caveat, "{sentence}\n{caveat}")
+  expect summary(found) == "Every meeting passes the local tests. {sentence} {caveat}"
+  expect completed(design, found) == design and faces(found) == faces(plain)
+}
+
+test "the piles that are listed fold the design that complete prints" (seed: u32) {
+  set_time_limit(120s)
+  var rng = random.new(seed)
+  for _ in 0..10 {
+    drawn = samples.small_design(edit rng)
+    found = analysis.analyze(drawn.text(), search.max_steps)
+    if found.layers is not some(:stacked(_)) { continue }
+
+    lines = completed(drawn.text(), found).lines()[1..].filter_map(line => {
+      (mark, some(ends)) = line.cut(' ') else return none
+      if mark == "#" { return none }
+      [from, to] = points_in(ends) else panic("a crease has two ends")
+      length = max((to.x - from.x).abs(), (to.y - from.y).abs())
+      samples.Written { mark, from, heading: samples.heading_between(from, to), length }
+    })
+
+    expect samples.marks_by_step(lines).all((_, marks) => marks.has("M") != marks.has("V"))
+
+    listed = faces(found).lines().map(line => copy line)
+    outlines = listed
+      .filter(line => line.contains("->"))
+      .map(line => points_in(line[6..].cut_text(" -> ").0))
+    piles = listed[outlines.size..].map(line => {
+      line.trim_prefix("pile").words().map(word => (word.to_int() else panic("it's a number")) - 1)
+    })
+
+    expect piling.Paper(samples.Drawn { ..drawn, lines }, outlines).is_stacked_as(piles)
+  }
 }

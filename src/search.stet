@@ -5,6 +5,9 @@ import ./refutation { Lemma }
 import ./solver
 import ./work { Budget }
 
+// README.md gives this limit, and how long it takes to reach.
+pub const max_steps = 10_000_000_000
+
 // Each cell's faces are a pile, from the bottom up.
 pub data Stack { order: Order, cells: List<Cell> }
 
@@ -14,8 +17,8 @@ pub type Verdict =
   | collision(group: List<Face>)
   | gave_up
 
-pub fn settle(model: Model, max_steps: Int) -> Verdict {
-  var budget = Budget { steps: max_steps }
+pub fn settle(model: Model, steps: Int) -> Verdict {
+  var budget = Budget { steps }
   search(model, edit budget) catch _ { :gave_up }
 }
 
