@@ -1,7 +1,7 @@
 // Cuts the folded paper into cells, so that the same faces cover every spot of a cell.
 import random
-import ./grid { Axis, Line }
-import ./shape { Shape }
+import ./grid { Line }
+import ./shape { Shape, Side }
 import ./work { Budget }
 
 // A face's position in the list of faces.
@@ -16,6 +16,7 @@ data Uncut { cell: Cell, nearby: List<Face> }
 // Cuts along the faces' sides, so the work doesn't grow with the size of the sheet.
 pub fn cut(shapes: [Shape], edit budget: Budget) -> List<Cell> {
   whole = Cell { shape: Shape.around(shapes.flat_map(shape => shape.corners())), faces: [] }
+  sides = shapes.map(shape => shape.sides())
   all_faces = List.filled_by(shapes.size, face => Face(face))
   var cells = List<Cell>(), waiting: List<Uncut> = [Uncut { cell: whole, nearby: all_faces }]
 
@@ -26,7 +27,7 @@ pub fn cut(shapes: [Shape], edit budget: Budget) -> List<Cell> {
     var cell = next.cell, partial = List<Face>()
     for face in next.nearby {
       if not shapes[face].overlaps(cell.shape) { continue }
-      if side_through(shapes[face], cell.shape) is none {
+      if side_through(sides[face], cell.shape) is none {
         cell.faces.push(face)
       } else {
         partial.push(face)
@@ -34,7 +35,7 @@ pub fn cut(shapes: [Shape], edit budget: Budget) -> List<Cell> {
     }
 
     if rng.choice(partial) is some(face) {
-      line = side_through(shapes[face], cell.shape) else panic("the face covers only a part")
+      line = side_through(sides[face], cell.shape) else panic("the face covers only a part")
       for shape in cell.shape.halves(line) {
         waiting.push(Uncut { cell: Cell { shape, faces: cell.faces }, nearby: partial })
       }
@@ -46,15 +47,6 @@ pub fn cut(shapes: [Shape], edit budget: Budget) -> List<Cell> {
   cells
 }
 
-// Returns a line that bounds the face and passes through the cell. An odd offset is never a side:
-// it's where a corner of the face lies at the center of a square.
-fn side_through(face: Shape, cell: Shape) -> Line? {
-  for axis in Axis.all {
-    (bounds, reach) = (face.extent(axis), cell.extent(axis))
-    for offset in [bounds.low, bounds.high] {
-      if offset % 2 == 0 and reach.low < offset < reach.high { return Line { axis, offset } }
-    }
-  }
-
-  none
+fn side_through(sides: [Side], cell: Shape) -> Line? {
+  sides.first_where(side => cell.is_cut_by(side.line))?.line
 }

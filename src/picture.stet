@@ -1,8 +1,10 @@
-// Draws the sheet and its silhouette side by side, as SVG.
+// Draws the flat sheet and the folded paper side by side, as SVG.
 import markup
 import ./analysis { Analysis }
+import ./cells { Cell }
 import ./folding { Folded }
 import ./grid { Point, in_squares }
+import ./overhead
 import ./pattern { Direction }
 import ./report
 import ./silhouette { Silhouette }
@@ -13,6 +15,9 @@ const panel_top = 64.0
 const sheet_panel_left = 40.0
 const folded_panel_left = 580.0
 const smallest_ruled_square = 8.0
+
+const front_color = "#f3dfae"
+const back_color = "#6fa596"
 
 // Maps a box on the grid to the middle of a panel. `scale` is the pixels in half a square.
 data View { origin: Point, left: F64, top: F64, scale: F64 }
@@ -52,7 +57,7 @@ pub fn svg(analysis: Analysis) -> Text {
     <rect width="1100" height="670" fill="#fff"/>
     {draw_sheet(analysis)}
     {folded_panel}
-    {draw_legend()}
+    {draw_legend()}{draw_layers_legend(analysis)}
     <text x="40" y="622" font-weight="bold">{report.verdict(analysis)}</text>
     <text x="40" y="646">{report.on_layers(analysis, " ")}</text>
     </svg>
@@ -109,20 +114,51 @@ fn draw_crease(ends: Str, direction: Direction?, is_filled_in: Bool) -> Html {
   }
 }
 
-// The order of the layers isn't known, so every face's outline shows through the others.
 fn draw_folded(analysis: Analysis, folded: Folded) -> Html {
   paper = Silhouette.of(folded.faces)
   view = View.fitting(paper.origin, paper.width, paper.height, folded_panel_left)
-  var shapes = List<Html>()
-  for shape in paper.shapes { shapes.push("<polygon points='{view.points(shape)}'/>\n") }
+  model = if analysis.layers is some(:stacked(stack)) {
+    draw_from_above(view, folded, stack.cells)
+  } else {
+    draw_silhouette(view, paper)
+  }
 
   size = "{in_squares(paper.width)} by {in_squares(paper.height)}"
   """
     <text x="820" y="40" text-anchor="middle" font-size="18">Folded, {size}</text>
+    {model}
+    {draw_marks(analysis, view, vertex => analysis.landing_of(folded, vertex))}
+    """
+}
+
+fn draw_polygon(view: View, corners: [Point]) -> Html {
+  "<polygon points='{view.points(corners)}'/>\n"
+}
+
+// The order of the layers isn't known, so every face's outline shows through the others.
+fn draw_silhouette(view: View, paper: Silhouette) -> Html {
+  shapes = paper.shapes.map(shape => draw_polygon(view, shape))
+  """
     <g fill="#f3dfae" stroke="#4a3b1c" stroke-width="4">{shapes}</g>
     <g fill="#f3dfae">{shapes}</g>
     <g fill="#b9821f" fill-opacity="0.12" stroke="#4a3b1c" stroke-opacity="0.35">{shapes}</g>
-    {draw_marks(analysis, view, vertex => analysis.landing_of(folded, vertex))}
+    """
+}
+
+// Each cell is outlined in its own color, or a viewer would show seams between them.
+fn draw_from_above(view: View, folded: Folded, piled: [Cell]) -> Html {
+  var fronts = List<Html>(), backs = List<Html>()
+  for cell in piled {
+    is_back = folded.faces[overhead.top_of(cell)].placement.is_turned_over()
+    edit showing = if is_back { backs } else { fronts }
+    showing.push(draw_polygon(view, cell.shape.corners()))
+  }
+
+  edges = overhead.edges(piled).map(((from, to)) => draw_rule(view, from, to))
+  """
+    <g fill="{front_color}" stroke="{front_color}">{fronts}</g>
+    <g fill="{back_color}" stroke="{back_color}">{backs}</g>
+    <g stroke="#4a3b1c" stroke-width="1.5" stroke-linecap="round">{edges}</g>
     """
 }
 
@@ -158,5 +194,21 @@ fn draw_legend() -> Html {
     {draw_crease("400,580 430,580", none, false)}<text x="438" y="585">left unmarked</text>
     </g>
     {draw_mark("570", "580", "trouble")}<text x="586" y="585">troublesome point</text>
+    """
+}
+
+fn draw_layers_legend(analysis: Analysis) -> List<Html> {
+  if analysis.layers is some(:stacked(_)) {
+    [draw_swatch(760, front_color, "front"), draw_swatch(850, back_color, "back")]
+  } else {
+    []
+  }
+}
+
+fn draw_swatch(x: Int, color: Str, label: Str) -> Html {
+  """
+
+    <rect x="{x}" y="572" width="24" height="16" fill="{color}" stroke="#4a3b1c"/>
+    <text x="{x + 32}" y="585">{label}</text>
     """
 }

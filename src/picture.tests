@@ -84,3 +84,34 @@ test "the picture has each mark in its color, and each trouble where it lies and
     == (on_sheet + on_silhouette + in_legend).map(at => at.join(`" cy="`))
   expect picture.replace("&#39;", "'").contains(report.caveat)
 }
+
+fn picture_with_layers(design: Str, max_steps: Int = 1 << 30) -> Text {
+  svg(analysis.analyze(design, max_steps)).replace("&#39;", "'")
+}
+
+// Returns the points of each shape in the group that starts with this.
+fn shapes_in(picture: Str, group: Str) -> List<Text> {
+  parts_of(parts_of(picture, group, "</g>")[0], "points='", "'")
+}
+
+test "a flap shows its back if it's folded on top, and is hidden if it's folded under" {
+  (fronts, backs) = (`<g fill="#f3dfae"`, `<g fill="#6fa596"`)
+  edges = `<g stroke="#4a3b1c"`
+  on_top = picture_with_layers("sheet 3 2\nV 2,0 2,2")
+  expect shapes_in(on_top, fronts) == ["580,64 820,64 820,544 580,544"]
+  expect shapes_in(on_top, backs) == ["820,64 1060,64 1060,544 820,544"]
+  expect shapes_in(on_top, edges).has("820,64 820,544")
+
+  under = picture_with_layers("sheet 3 2\nM 2,0 2,2")
+  expect shapes_in(under, fronts).size == 2 and shapes_in(under, backs).is_empty()
+  expect shapes_in(under, edges)
+    == ["580,64 1060,64", "580,544 1060,544", "580,64 580,544", "1060,64 1060,544"]
+  expect parts_of(under, `height="16" fill="`, `"`) == ["#f3dfae", "#6fa596"]
+  expect under.contains(">front<") and under.contains(">back<")
+}
+
+test "the picture has the directions that were found, and their verdict" {
+  picture = picture_with_layers("sheet 5 1\nV 2,0 2,1\n? 3,0 3,1")
+  expect picture.contains("points='328,256 328,352' stroke='#c62f3e' stroke-dasharray")
+  expect picture.contains(report.stacked) and not picture.contains(report.caveat)
+}

@@ -61,11 +61,16 @@ pub fn share_area(a: Shape, b: Shape, c: Shape) -> Bool {
     and rising.overlaps(Extent { low: 2 * ys.low + falling.low, high: 2 * ys.high + falling.high })
 }
 
-pub table Shape.extent(self, axis: Axis) -> Extent {
+table Shape.extent(self, axis: Axis) -> Extent {
   _ | :horizontal => @ys
   _ | :falling    => @falling
   _ | :vertical   => @xs
   _ | :rising     => @rising
+}
+
+pub fn Shape.is_cut_by(self, line: Line) -> Bool {
+  Extent { low, high } = @extent(line.axis)
+  low < line.offset < high
 }
 
 // Returns the parts of the shape on the two sides of a line that passes through it.
@@ -125,4 +130,14 @@ pub fn Shape.corners(self) -> List<Point> {
   corners.dedup()
   if corners[0] == corners[corners.size - 1] { corners.truncate(corners.size - 1) }
   corners
+}
+
+pub data Side { line: Line, ends: [Point; 2] }
+
+pub fn Shape.sides(self) -> List<Side> {
+  corners = @corners()
+  List.filled_by(corners.size, at => {
+    (from, to) = (corners[at], corners[(at + 1) % corners.size])
+    Side { line: Line.through(from, to) else panic("sides follow the axes"), ends: [from, to] }
+  })
 }
