@@ -7,6 +7,7 @@ import ./grid { Point, in_squares }
 import ./overhead
 import ./pattern { Direction }
 import ./report
+import ./shape { Shape }
 import ./silhouette { Silhouette }
 
 // These are in pixels. Each drawing is scaled to fit a square panel.
@@ -15,9 +16,12 @@ const panel_top = 64.0
 const sheet_panel_left = 40.0
 const folded_panel_left = 580.0
 const smallest_ruled_square = 8.0
+const digit_width = 7
+const digit_height = 10
 
 const front_color = "#f3dfae"
 const back_color = "#6fa596"
+const blame_color = "#ffd98a"
 
 // Maps a box on the grid to the middle of a panel. `scale` is the pixels in half a square.
 data View { origin: Point, left: F64, top: F64, scale: F64 }
@@ -29,8 +33,17 @@ fn View.fitting(origin: Point, width: Int, height: Int, panel_left: F64) -> View
   View { origin, left, top, scale }
 }
 
-fn View.x(self, point: Point) -> Text { pixels(@left + F64(point.x - @origin.x) * @scale) }
-fn View.y(self, point: Point) -> Text { pixels(@top + F64(point.y - @origin.y) * @scale) }
+fn View.across(self, point: Point) -> F64 { @left + F64(point.x - @origin.x) * @scale }
+fn View.down(self, point: Point) -> F64 { @top + F64(point.y - @origin.y) * @scale }
+fn View.x(self, point: Point) -> Text { pixels(@across(point)) }
+fn View.y(self, point: Point) -> Text { pixels(@down(point)) }
+
+fn View.nearest_pixel(self, point: Point) -> Point {
+  Point {
+    x: @across(point).round().to_int() else panic("it's in the panel"),
+    y: @down(point).round().to_int() else panic("it's in the panel"),
+  }
+}
 
 fn View.points(self, points: [Point]) -> Text {
   points.map(point => "{@x(point)},{@y(point)}").join(" ")
@@ -94,12 +107,39 @@ fn draw_sheet(analysis: Analysis) -> Html {
   size = "{in_squares(sheet.width)} by {in_squares(sheet.height)}"
   """
     <text x="280" y="40" text-anchor="middle" font-size="18">Sheet, {size}</text>
-    <polygon points="{view.points(sheet.corners())}" fill="#fffbf0"/>
+    <polygon points="{view.points(sheet.corners())}" fill="#fffbf0"/>{draw_blame(analysis, view)}
     <g stroke="#e6dfcc">{rules}</g>
     <polygon points="{view.points(sheet.corners())}" fill="none" stroke="#222" stroke-width="1.5"/>
-    <g stroke-width="{pixels(line_width)}">{creases}</g>
+    <g stroke-width="{pixels(line_width)}">{creases}</g>{draw_numbers(analysis, view)}
     {draw_marks(analysis, view, vertex => mesh.vertices[vertex].at)}
     """
+}
+
+fn draw_blame(analysis: Analysis, view: View) -> Html {
+  (some(:collision(group)), some(folded)) = (analysis.layers, analysis.folded) else return ""
+  shapes = group.map(face => draw_polygon(view, folded.faces[face].outline))
+  "\n<g fill='{blame_color}'>{shapes}</g>"
+}
+
+fn draw_numbers(analysis: Analysis, view: View) -> Html {
+  (some(_), some(folded)) = (analysis.layers, analysis.folded) else return ""
+  var numbers = List<Html>()
+  for id, face in folded.faces {
+    label = "{id + 1}"
+    if place_for(label, view, face.outline) is some(at) {
+      numbers.push("<text x='{at.x}' y='{at.y + digit_height / 2 - 1}'>{label}</text>\n")
+    }
+  }
+
+  "\n<g font-size='11' text-anchor='middle'>{numbers}</g>"
+}
+
+// Returns the pixel for the middle of a label, or none if the label doesn't fit inside the outline.
+fn place_for(label: Str, view: View, outline: [Point]) -> Point? {
+  in_pixels = Shape.around(outline.map(corner => view.nearest_pixel(corner)))
+  room = try in_pixels.room_for((label.size * digit_width).ceil_div(2), digit_height / 2)
+  corners = room.corners()
+  Point { x: corners.sum(at => at.x) / corners.size, y: corners.sum(at => at.y) / corners.size }
 }
 
 fn draw_rule(view: View, from: Point, to: Point) -> Html {
@@ -198,10 +238,13 @@ fn draw_legend() -> Html {
 }
 
 fn draw_layers_legend(analysis: Analysis) -> List<Html> {
-  if analysis.layers is some(:stacked(_)) {
-    [draw_swatch(760, front_color, "front"), draw_swatch(850, back_color, "back")]
-  } else {
-    []
+  match analysis.layers {
+    some(:stacked(_)) => [
+      draw_swatch(760, front_color, "front"),
+      draw_swatch(850, back_color, "back"),
+    ]
+    some(:collision(_)) => [draw_swatch(760, blame_color, "faces to blame")]
+    none | some(:gave_up) => []
   }
 }
 

@@ -115,3 +115,58 @@ test "the picture has the directions that were found, and their verdict" {
   expect picture.contains("points='328,256 328,352' stroke='#c62f3e' stroke-dasharray")
   expect picture.contains(report.stacked) and not picture.contains(report.caveat)
 }
+
+test "without an order the silhouette stays, and any group to blame is shaded" {
+  design = "sheet 6 1\nV 2,0 2,1\nV 3,0 3,1\n? 5,0 5,1"
+  silhouette = parts_of(picture_of(design), ">Folded", "<g stroke-width")
+  (collided, gave_up) = (picture_with_layers(design), picture_with_layers(design, 10))
+  for picture in [collided, gave_up] {
+    expect parts_of(picture, ">Folded", "<g stroke-width") == silhouette
+    expect numbers_in(picture).map(number => number.0) == [1, 2, 3, 4]
+  }
+
+  expect shapes_in(collided, "<g fill='#ffd98a'") == [
+    "40,264 200,264 200,344 40,344",
+    "200,264 280,264 280,344 200,344",
+    "280,264 440,264 440,344 280,344",
+  ]
+  expect collided.contains(report.collision) and not collided.contains(report.caveat)
+  expect gave_up.contains("{report.gave_up} {report.caveat}") and not gave_up.contains("#ffd98a")
+}
+
+// Returns each number on the sheet, and the pixel at the middle of its foot.
+fn numbers_in(picture: Str) -> List<(Int, Point)> {
+  parts_of(parts_of(picture, "<g font-size='11'", "</g>")[0], "<text x='", "<").map(text => {
+    [x, y, number] = text
+        .replace("' y='", " ")
+        .replace("'>", " ")
+        .words()
+        .filter_map(word => word.to_int())
+      else panic("a number has a place")
+    (number, Point { x, y })
+  })
+}
+
+test "a face is only numbered where there's room" {
+  picture = picture_with_layers("sheet 100 100\nV 50,0 50,100\nM 51,0 51,100")
+  expect numbers_in(picture).map(number => number.0) == [1, 3]
+  expect not picture_of("sheet 1 1").contains("font-size='11'")
+}
+
+test "each face of a small design has its own number inside it" (seed: u32) {
+  var rng = random.new(seed)
+  found =
+    analysis.analyze(samples.design_of(4, 4, samples.sound_lines(edit rng, 4, "?", 4)), 1 << 30)
+  if found.layers is none { return }
+
+  // Half a square is 60 pixels, and `holds` takes a spot that's four times as fine.
+  faces = found.folded?.faces else panic("the angles are sound")
+  numbers = numbers_in(svg(found))
+  expect numbers.map(number => number.0) == List.filled_by(faces.size, id => id + 1)
+  for (number, foot) in numbers {
+    outline = faces[number - 1].outline.map(corner => samples.scaled(corner, 60))
+    for (dx, dy) in [(-6, 0), (6, 0), (-6, -8), (6, -8)] {
+      expect samples.holds(outline, Point { x: 4 * (foot.x + dx - 40), y: 4 * (foot.y + dy - 64) })
+    }
+  }
+}

@@ -21,6 +21,8 @@ fn Extent.within(self, low: Int, high: Int) -> Extent {
   Extent { low: max(@low, low), high: min(@high, high) }
 }
 
+fn Extent.inset(self, margin: Int) -> Extent { Extent { low: @low + margin, high: @high - margin } }
+
 fn Extent.shared(self, b: Extent, c: Extent) -> Extent {
   @within(b.low, b.high).within(c.low, c.high)
 }
@@ -48,12 +50,20 @@ pub fn Shape.overlaps(self, other: Shape) -> Bool {
 
 // Whether some area lies in all three. Each two of them may overlap without that.
 pub fn share_area(a: Shape, b: Shape, c: Shape) -> Bool {
-  xs = a.xs.shared(b.xs, c.xs)
-  ys = a.ys.shared(b.ys, c.ys)
-  falling = a.falling.shared(b.falling, c.falling)
-  rising = a.rising.shared(b.rising, c.rising)
+  shared = Shape {
+    xs: a.xs.shared(b.xs, c.xs),
+    ys: a.ys.shared(b.ys, c.ys),
+    falling: a.falling.shared(b.falling, c.falling),
+    rising: a.rising.shared(b.rising, c.rising),
+  }
 
-  // By Helly's theorem, it's enough that every three of the bounds leave some area.
+  shared.has_area()
+}
+
+// This needs no tight extents. By Helly's theorem, it's enough that every three bounds leave an
+// area.
+fn Shape.has_area(self) -> Bool {
+  Shape { xs, ys, falling, rising } = self
   [xs, ys, falling, rising].all(extent => extent.low < extent.high)
     and falling.overlaps(Extent { low: xs.low - ys.high, high: xs.high - ys.low })
     and rising.overlaps(Extent { low: xs.low + ys.low, high: xs.high + ys.high })
@@ -80,6 +90,18 @@ pub fn Shape.halves(self, line: Line) -> [Shape; 2] {
     @with_extent(line.axis, Extent { low, high: line.offset }).tightened(),
     @with_extent(line.axis, Extent { low: line.offset, high }).tightened(),
   ]
+}
+
+// Returns where the middle of an upright box can go, if it's to stay inside the shape.
+pub fn Shape.room_for(self, half_width: Int, half_height: Int) -> Shape? {
+  inner = Shape {
+    xs: @xs.inset(half_width),
+    ys: @ys.inset(half_height),
+    falling: @falling.inset(half_width + half_height),
+    rising: @rising.inset(half_width + half_height),
+  }
+
+  if inner.has_area() { inner.tightened() } else { none }
 }
 
 fn Shape.with_extent(self, axis: Axis, extent: Extent) -> Shape {
