@@ -1,7 +1,7 @@
 // Keeps the pairs in the order in which they're to be guessed: the last to be in a conflict first.
 
 // A pair's place is its last position in `queue`. Every pair from `open_end` on has an order.
-pub type Agenda { queue: List<u32>, places: List<Size>, open_end: Size }
+pub type Agenda { queue: List<u32>, places: List<Size>, pub readonly open_end: Size }
 
 pub fn Agenda.new(pair_count: Size) -> Agenda {
   Agenda {

@@ -104,7 +104,9 @@ fn Solver.order(self) -> Order {
 // Always puts the earlier face below, since such guesses agree with one another: they make pleats.
 // Returns false if every pair has its order.
 fn Solver.guess(edit self) -> Bool {
+  open_end = @agenda.open_end
   pair = @agenda.next(pair => not @holds[2 * pair] and not @holds[2 * pair + 1]) else return false
+  @unpaid_steps += open_end - @agenda.open_end
   @guesses.push(@trail.size)
   @assert(2 * pair, :guess)
   true
