@@ -54,6 +54,21 @@ pub fn analyze(design: Str, max_steps: Int? = none) -> Analysis {
       and folded.faces[0].placement == unmoved
   }
 
+  claim if succeeds {
+    (result.layers is not none) == (max_steps is not none and result.troubles.is_empty())
+  }
+
+  // The verdict is about this design, and the directions are those that its order gives.
+  claim if succeeds and result.layers is some(verdict) {
+    result.folded is some(folded)
+      and verdict.is_right(Model.of(result.mesh, folded))
+      and if verdict is :stacked(stack) {
+        every id, direction in result.directions {
+          direction == stack.order.direction_of(folded, id)
+        }
+      }
+  }
+
   split = mesh.split(pattern.parse(design))
   Completion { directions, troubles } = completion.complete(split)
   folded = if meetings.have_sound_angles(split) {
@@ -65,8 +80,10 @@ pub fn analyze(design: Str, max_steps: Int? = none) -> Analysis {
   var found = Analysis { mesh: split, directions, troubles, folded, layers: none }
   if max_steps is some(steps) and found.troubles.is_empty() {
     paper = found.folded else panic("wrong angles are trouble")
-    verdict = search.settle(Model.of(found.mesh, paper), steps)
+    model = Model.of(found.mesh, paper)
+    verdict = search.settle(model, steps)
     if verdict is :stacked(stack) {
+      prove every id in 0..model.marks.size { not model.has_fault(stack.order, :wrong_way(id)) }
       found.directions = directions_in(found.mesh, paper, stack.order)
     }
 
@@ -77,6 +94,10 @@ pub fn analyze(design: Str, max_steps: Int? = none) -> Analysis {
 }
 
 fn directions_in(mesh: Mesh, folded: Folded, order: Order) -> List<Direction?> {
+  claim result.size == mesh.creases.size
+  claim every id, direction in result { direction == order.direction_of(folded, id) }
+  claim completion.hides_no_trouble(mesh, result, [])
+
   directions = List.filled_by(mesh.creases.size, id => some(order.direction_of(folded, id)))
   if not completion.the_rest_pass(mesh, directions, List.filled(mesh.vertices.size, false)) {
     panic("paper that stacks passes the local tests")

@@ -1,6 +1,6 @@
 // Checks an argument that a group of faces can't be stacked, so that the solver isn't trusted.
 import ./cells { Face }
-import ./layers { Fact, Fault, Fold, Model }
+import ./layers { Fact, Fault, Fold, Model, Order }
 import ./shape { share_area }
 import ./work { Budget }
 
@@ -12,10 +12,23 @@ pub data Deduction { fact: Fact, reason: Reason }
 // Shows that the supposed facts can't all hold, by deducing the reverse of one that's known.
 pub data Lemma { supposed: List<Fact>, deductions: List<Deduction> }
 
+// No order that suits the group has all that the lemma supposes.
+spec fn Lemma.is_true(self, model: Model, group: Set<Face>) -> Bool {
+  every order: Order {
+    if model.stacks(order, group) {
+      any fact in @supposed { not order.has(fact) }
+    }
+  }
+}
+
 // Returns true if each lemma is sound, and the last supposes nothing.
 pub fn refutes(model: Model, group: [Face], lemmas: [Lemma], edit budget: Budget) -> Bool {
+  claim if succeeds and result { model.must_collide(Set.of(group)) }
+
   kept = Set.of(group)
   for at, lemma in lemmas {
+    invariant every earlier in lemmas[..at] { earlier.is_true(model, kept) }
+
     if not is_sound(model, kept, lemmas[..at], lemma, edit budget) { return false }
   }
 
@@ -29,22 +42,20 @@ fn is_sound(
   lemma: Lemma,
   edit budget: Budget,
 ) -> Bool {
+  proved require every each in earlier { each.is_true(model, kept) }
+  claim if succeeds and result { lemma.is_true(model, kept) }
+
   var facts = Set.of(lemma.supposed)
   for Deduction { fact, reason } in lemma.deductions {
-    known = Known { facts, on_trial: fact.reversed() }
-    follows = match reason {
-      :fault(fault) => {
-        budget.spend(100)
-        model.faces_in(fault).all(face => kept.has(face)) and known.shows(model, fault)
-      }
-      :lemma(id) => {
-        supposed = earlier.get(id)?.supposed else return false
-        budget.spend(20 + 10 * supposed.size)
-        supposed.all(each => known.has(each))
+    invariant every order: Order {
+      if model.stacks(order, kept) and every each in lemma.supposed { order.has(each) } {
+        every each in facts { order.has(each) }
       }
     }
 
-    if not follows or fact.lower == fact.upper { return false }
+    known = Known { facts, on_trial: fact.reversed() }
+    if fact.lower == fact.upper { return false }
+    if not known.is_ruled_out(model, kept, earlier, reason, edit budget) { return false }
     if facts.has(fact.reversed()) { return true }
     facts.add(fact)
   }
@@ -56,6 +67,36 @@ fn is_sound(
 data Known { facts: read Set<Fact>, on_trial: Fact }
 
 fn Known.has(self, fact: Fact) -> Bool { fact == @on_trial or @facts.has(fact) }
+
+spec fn Known.agrees_with(self, order: Order) -> Bool {
+  order.has(@on_trial) and every fact in @facts { order.has(fact) }
+}
+
+fn Known.is_ruled_out(
+  self,
+  model: Model,
+  kept: Set<Face>,
+  earlier: [Lemma],
+  reason: Reason,
+  edit budget: Budget,
+) -> Bool {
+  proved require every lemma in earlier { lemma.is_true(model, kept) }
+  claim if succeeds and result {
+    every order: Order { not (model.stacks(order, kept) and @agrees_with(order)) }
+  }
+
+  match reason {
+    :fault(fault) => {
+      budget.spend(100)
+      model.faces_in(fault).all(face => kept.has(face)) and @shows(model, fault)
+    }
+    :lemma(id) => {
+      lemma = earlier.get(id) else return false
+      budget.spend(20 + 10 * lemma.supposed.size)
+      lemma.supposed.all(fact => @has(fact))
+    }
+  }
+}
 
 fn Known.is_below(self, lower: Face, upper: Face) -> Bool { @has(Fact { lower, upper }) }
 
@@ -70,6 +111,10 @@ fn Known.is_outside(self, face: Face, fold: Fold) -> Bool {
 }
 
 fn Known.shows(self, model: Model, fault: Fault) -> Bool {
+  claim every order: Order {
+    if result and @agrees_with(order) { model.has_fault(order, fault) }
+  }
+
   match fault {
     :wrong_way(mark) => @has(model.marks[mark].reversed())
     :ring(a, b, c) => share_area(model.shapes[a], model.shapes[b], model.shapes[c])

@@ -18,6 +18,10 @@ pub const no_folded_position = "The faces have no folded position until the angl
 
 // Returns what may be said of the layers. If that's two sentences, `gap` goes between them.
 pub fn on_layers(analysis: Analysis, gap: Str) -> Text {
+  // Neither answer is given unless the search found it.
+  claim (result == stacked) == (analysis.layers is some(:stacked(_)))
+  claim (result == collision) == (analysis.layers is some(:collision(_)))
+
   match analysis.layers {
     none => caveat
     some(:stacked(_)) => stacked

@@ -17,12 +17,24 @@ pub type Verdict =
   | collision(group: List<Face>)
   | gave_up
 
+pub spec fn Verdict.is_right(self, model: Model) -> Bool {
+  match self {
+    :stacked(stack) => model.is_faultless(stack.order)
+    :collision(group) => model.must_collide(Set.of(group))
+    :gave_up => true
+  }
+}
+
 pub fn settle(model: Model, steps: Int) -> Verdict {
+  claim result.is_right(model)
+
   var budget = Budget { steps }
   search(model, edit budget) catch _ { :gave_up }
 }
 
 fn search(model: Model, edit budget: Budget) -> Verdict {
+  claim if succeeds { result.is_right(model) }
+
   match solver.solve(model, model.faces(), edit budget) {
     :order(order) => {
       if not model.is_stacked_by(order, edit budget) { panic("the order that was found fails") }
@@ -47,6 +59,8 @@ fn piled_cells(model: Model, order: Order, edit budget: Budget) -> List<Cell> {
 
 // Returns the faces that the argument is about.
 fn blamed_by(model: Model, lemmas: [Lemma], edit budget: Budget) -> List<Face> {
+  claim if succeeds { model.must_collide(Set.of(result)) }
+
   var named = Set<Face>()
   for lemma in lemmas {
     for deduction in lemma.deductions {
@@ -65,7 +79,12 @@ fn blamed_by(model: Model, lemmas: [Lemma], edit budget: Budget) -> List<Face> {
 // Tries the group without each of its faces. One that's needed is needed in any smaller group too.
 // If the work runs out, the group so far still collides.
 fn narrowed(model: Model, take group: List<Face>, edit budget: Budget) -> List<Face> {
+  proved require model.must_collide(Set.of(group))
+  claim model.must_collide(Set.of(result))
+
   for spare in copy group {
+    invariant model.must_collide(Set.of(group))
+
     if not group.has(spare) { continue }
 
     others = group.filter(face => face != spare)
@@ -77,6 +96,8 @@ fn narrowed(model: Model, take group: List<Face>, edit budget: Budget) -> List<F
 }
 
 fn blame_within(model: Model, group: [Face], edit budget: Budget) -> List<Face>? {
+  claim if succeeds and result is some(blamed) { model.must_collide(Set.of(blamed)) }
+
   :refutation(lemmas) = solver.solve(model, group, edit budget) else return none
   blamed_by(model, lemmas, edit budget)
 }

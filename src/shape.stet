@@ -1,5 +1,6 @@
 // Convex shapes whose sides follow the grid's axes, as every face's do.
 import ./grid { Axis, Line, Point }
+import ./placement { Spot }
 
 // The lowest and the highest offset that a shape reaches, for one axis.
 pub data Extent { low: Int, high: Int }
@@ -48,8 +49,40 @@ pub fn Shape.overlaps(self, other: Shape) -> Bool {
     and @rising.overlaps(other.rising)
 }
 
+// The spot is strictly inside. It's measured in eighths of the usual unit, which is fine enough
+// that every area holds one.
+pub spec fn Shape.holds(self, spot: Spot) -> Bool {
+  8 * @xs.low < spot.x < 8 * @xs.high
+    and 8 * @ys.low < spot.y < 8 * @ys.high
+    and 8 * @falling.low < spot.x - spot.y < 8 * @falling.high
+    and 8 * @rising.low < spot.x + spot.y < 8 * @rising.high
+}
+
+pub spec fn cover_a_spot(a: Shape, b: Shape, c: Shape) -> Bool {
+  any spot: Spot { a.holds(spot) and b.holds(spot) and c.holds(spot) }
+}
+
+// Goes half way across the shape, and then half way down.
+spec fn Shape.middle(self) -> Spot {
+  Shape { xs, ys, falling, rising } = self
+  left = max(
+    max(2 * xs.low, falling.low + rising.low),
+    2 * max(falling.low + ys.low, rising.low - ys.high),
+  )
+  right = min(
+    min(2 * xs.high, falling.high + rising.high),
+    2 * min(falling.high + ys.high, rising.high - ys.low),
+  )
+  x = left + right
+  top = max(4 * ys.low, max(x - 4 * falling.high, 4 * rising.low - x))
+  bottom = min(4 * ys.high, min(x - 4 * falling.low, 4 * rising.high - x))
+  Spot { x: 2 * x, y: top + bottom }
+}
+
 // Whether some area lies in all three. Each two of them may overlap without that.
 pub fn share_area(a: Shape, b: Shape, c: Shape) -> Bool {
+  claim result == cover_a_spot(a, b, c)
+
   shared = Shape {
     xs: a.xs.shared(b.xs, c.xs),
     ys: a.ys.shared(b.ys, c.ys),
@@ -63,6 +96,12 @@ pub fn share_area(a: Shape, b: Shape, c: Shape) -> Bool {
 // This needs no tight extents. By Helly's theorem, it's enough that every three bounds leave an
 // area.
 fn Shape.has_area(self) -> Bool {
+  claim if result {
+    @holds(@middle())
+  } else {
+    every spot: Spot { not @holds(spot) }
+  }
+
   Shape { xs, ys, falling, rising } = self
   [xs, ys, falling, rising].all(extent => extent.low < extent.high)
     and falling.overlaps(Extent { low: xs.low - ys.high, high: xs.high - ys.low })
