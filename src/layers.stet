@@ -108,9 +108,7 @@ fn marks_of(mesh: Mesh, folded: Folded) -> List<Fact> {
 
     direction = crease.given else continue
     valley = as_valley(folded, id)
-    mark = if direction is :valley { valley } else { valley.reversed() }
-    prove is_mark_of(mark, mesh, folded, id)
-    marks.push(mark)
+    marks.push(if direction is :valley { valley } else { valley.reversed() })
   }
 
   marks

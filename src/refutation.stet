@@ -27,6 +27,7 @@ pub fn refutes(model: Model, group: [Face], lemmas: [Lemma], edit budget: Budget
 
   kept = Set.of(group)
   for at, lemma in lemmas {
+    // A lemma only uses earlier ones, so the argument can't go in a circle.
     invariant every earlier in lemmas[..at] { earlier.is_true(model, kept) }
 
     if not is_sound(model, kept, lemmas[..at], lemma, edit budget) { return false }
