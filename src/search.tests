@@ -1,7 +1,10 @@
 import random
 import ./analysis
+import ./grid { Point }
+import ./layers { Fact }
 import ./piling { Paper }
 import ./samples
+import ./shape { Shape }
 
 const plenty = 1_000_000_000
 
@@ -16,12 +19,10 @@ test "the piles are the model's, and a group to blame has no face to spare" (see
   for _ in 0..10 {
     drawn = samples.small_design(edit rng)
     folded = analysis.analyze(drawn.text()).folded else panic("the angles are sound")
-    if folded.faces.size > 12 { continue }
-
     paper = Paper(drawn, folded.faces.map(face => face.outline))
     match settle(model_of(drawn.text([1, 100_000_001][rng.below(2)])), plenty) {
       :stacked(stack) => expect paper.is_stacked_as(stack.piles().map(pile => numbers(pile)))
-      :collision(blamed) => {
+      :collision(blamed) => if blamed.size <= 12 {  // The model is too slow for a larger group.
         group = numbers(blamed)
         expect group.is_sorted() and not paper.can_stack(group)
         expect group.all(spare => paper.can_stack(group.filter(face => face != spare)))
@@ -53,4 +54,24 @@ test "too little work never changes the answer, and leaves a group that still co
   }
 
   expect kinds.size == 3
+}
+
+fn shape_of(corners: [(Int, Int)]) -> Shape {
+  Shape.around(corners.map(((x, y)) => Point { x, y }))
+}
+
+test "three faces may overlap in a ring, unless they all cover one spot" {
+  top = shape_of([(0, 0), (8, 0), (8, 2), (0, 2)])
+  left = shape_of([(0, 0), (2, 0), (2, 8), (0, 8)])
+  marks = [(0, 1), (1, 2), (2, 0)].map(((lower, upper)) => Fact {
+    lower: Face(lower),
+    upper: Face(upper),
+  })
+
+  // The first band only touches the corner of the square that the other two share.
+  for near in [4, 2] {
+    band = shape_of([(near, 0), (8, 0), (0, 8), (0, near)])
+    verdict = settle(Model { shapes: [top, left, band], folds: [], marks }, plenty)
+    expect if near == 4 { verdict is :stacked(_) } else { verdict == :collision([0, 1, 2]) }
+  }
 }
