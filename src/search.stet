@@ -6,7 +6,7 @@ import ./solver
 import ./work { Budget }
 
 // README.md gives this limit, and how long it takes to reach.
-pub const max_steps = 10_000_000_000
+pub const max_steps = 6_000_000_000
 
 // Each cell's faces are a pile, from the bottom up.
 pub data Stack { order: Order, cells: List<Cell> }
