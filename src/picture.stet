@@ -21,7 +21,7 @@ const digit_height = 10
 
 const front_color = "#f3dfae"
 const back_color = "#6fa596"
-const blame_color = "#ffd98a"
+const blame_color = "#dcc6f2"
 
 // Maps a box on the grid to the middle of a panel. `scale` is the pixels in half a square.
 data View { origin: Point, left: F64, top: F64, scale: F64 }

@@ -125,13 +125,13 @@ test "without an order the silhouette stays, and any group to blame is shaded" {
     expect numbers_in(picture).map(number => number.0) == [1, 2, 3, 4]
   }
 
-  expect shapes_in(collided, "<g fill='#ffd98a'") == [
+  expect shapes_in(collided, "<g fill='#dcc6f2'") == [
     "40,264 200,264 200,344 40,344",
     "200,264 280,264 280,344 200,344",
     "280,264 440,264 440,344 280,344",
   ]
   expect collided.contains(report.collision) and not collided.contains(report.caveat)
-  expect gave_up.contains("{report.gave_up} {report.caveat}") and not gave_up.contains("#ffd98a")
+  expect gave_up.contains("{report.gave_up} {report.caveat}") and not gave_up.contains("#dcc6f2")
 }
 
 // Returns each number on the sheet, and the pixel at the middle of its foot.
