@@ -24,7 +24,8 @@
 - Every crease is folded. An unmarked one only lacks its direction, and never stays flat.
 - Each piece of an unmarked crease, from one meeting to the next, gets its own direction.
 - Where several choices of directions pass, one is taken, and it's the same on every run. A crease
-  that nothing constrains becomes a valley. Only `--layers` tries to keep layers apart.
+  that nothing constrains becomes a valley. Only `--layers` tries to keep layers apart, and it may
+  fold such a crease either way.
 - Where a marked crease overlaps an unmarked one, the mark holds. A mountain that overlaps a valley
   is refused, and so is a crease along the sheet's edge.
 - Lines end with LF or CR LF. Any other line break within a line is refused, even in a comment,
@@ -48,7 +49,8 @@ With `--layers`:
 - Two faces keep one order wherever they overlap, and touching isn't overlapping. The faces that
   cover a spot form a pile, but the whole model needn't have one order.
 - No face passes through a fold. Folds that land on each other nest or lie apart.
-- The answer is the same on every run and in every command, so work is counted and never timed.
+- The answer is the same on every run and in every command, so work is counted and never timed. The
+  limit covers checking the answer and finding the piles too.
 - The verdict takes the place of the warning about layers, which only follows giving up.
 - The group that's blamed for a collision can't be stacked even with the other faces cut away, and
   the creases to them. It has no face to spare, unless the work runs out while it's being narrowed.

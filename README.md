@@ -2,8 +2,8 @@
 
 `creases` checks a paper folding design that's drawn on a grid. It splits the creases where they
 cross, tests whether the paper around each meeting can fold flat, fills in missing fold directions,
-and works out where each face lands. It looks at one point at a time, so **passing doesn't prove
-that the layers can't collide.**
+and works out where each face lands. Those tests look at one point at a time, so **passing them
+doesn't prove that the layers can't collide.** To find that out, add `--layers`.
 
 ## Running it
 Build it with `stet build`, which writes tmp/main.
@@ -13,8 +13,9 @@ Build it with `stet build`, which writes tmp/main.
     tmp/main faces designs/waterbomb.txt        # each face's side, corners and folded corners
     tmp/main draw designs/windmill.txt > tmp/windmill.svg
 
-A file of `-` is standard input. The exit code is 0 if every meeting passes, 1 if there's trouble,
-2 if the input can't be used, and 3 if output was lost. A closed pipe, as with `| head`, gives 141.
+A file of `-` is standard input. The exit code is 0 if every meeting passes, 1 if there's trouble or
+a collision, 2 if the input can't be used, 3 if output was lost, and 4 if `--layers` gave up. A
+closed pipe, as with `| head`, gives 141.
 
 A design gives the sheet's width and height in squares, and then a crease on each line:
 
@@ -52,6 +53,27 @@ points, and `draw` marks them on the unfolded sheet. Mend trouble in your own fi
 A 128 by 128 grid with every line and diagonal unmarked takes about 0.1 s. One of 500 by 500, with
 1.5 million creases, takes 2.5 s and 1.2 GB.
 
+## Stacking the layers
+    tmp/main faces --layers designs/windmill.txt
+
+With `--layers`, any command also searches for directions for the unmarked creases, together with an
+order of the layers. If the local tests find trouble, it changes nothing. Otherwise one of these
+verdicts replaces the warning about layers. Faces are numbered from 1, as `faces` lists them.
+
+| Exit | Verdict | What else you get |
+|-|-|-|
+| 0 | The layers can be stacked without colliding. | `complete` adds the directions that were found. `faces` lists each pile from the bottom up, as in `pile 1 2 3`. `draw` shows the model from above, colored by the side that shows. |
+| 1 | No order of the layers avoids a collision. | `check` lists a group of faces that collide even with the others cut away, and `draw` shades them. `complete` prints your design unchanged. |
+| 4 | The search for an order of the layers gave up. | The warning follows, and `complete` prints your design unchanged. |
+
+**The search stops after 6 billion steps,** each about the work of comparing two faces. That takes up
+to about 30 s and 1 GB. Steps are counted and not timed, so every run gives the same answer.
+
+A marked design of 400 faces in one pile, or an unmarked one of 100, usually takes well under a
+second, however large the sheet. Deep piles with only some creases marked are the hardest, and 300
+such faces can use up the limit. So does any design with more than about 2,500 faces in a pile, or
+25,000 in all.
+
 ## How sure it is
 The proofs cover runs that give a verdict. That a valid design is accepted, and never stops at one
 of the checks below, is only tested.
@@ -62,7 +84,8 @@ of the checks below, is only tested.
   and the sheet's size, and that a comment hides no crease, are only tested.
 - A mountain and a valley are only refused for overlapping if they do overlap.
 - `complete` prints your text unchanged, and adds a comment and the directions that it filled in.
-  None is left out, and no added line lies over a crease that you marked.
+  None is left out, and no added line lies over a crease that you marked. If `--layers` finds no
+  order, it adds nothing.
 - Once they're split, creases only meet at their ends, and a point has just the creases that end
   there.
 - A point inside the sheet that you marked fully is found to be trouble unless its mountains and
@@ -72,8 +95,11 @@ of the checks below, is only tested.
   crease lies on the outlines of both faces that the hinge joins. This needs the last check below.
 - A face is never stretched, and reflecting it over a crease leaves that crease in place.
 - The report of `check`, and the summary that the other commands give, end with the warning about
-  layers. A command succeeds just when no trouble was found. That the summary reaches standard
-  error, and that the warning is in the picture, is only tested.
+  layers, unless `--layers` settled them. Then they give the verdict that the search came to. A
+  command succeeds just when no trouble was found and any search found an order, and exits with 4
+  just when the search gave up. That the summary reaches standard error, and what the picture says,
+  is only tested.
+- The search is held to every mark of yours, and to no other direction.
 
 **Checked on every run**
 - After filling in, every meeting that isn't trouble has all its directions, and passes the wedge
@@ -81,6 +107,13 @@ of the checks below, is only tested.
   and valleys then differ by two.
 - The faces on the two sides of every crease are mirror images over it. It's proved that no folded
   position is given without that check, and that it makes every route give a face the same position.
+- An order of the layers keeps your marks, has no ring of three faces over one spot, has no face
+  inside a fold that it lies across, and has no two folds that interlock. It's proved that you're
+  never told that the layers can be stacked without that check, that the check misses none of these
+  faults, and that the directions are the ones that this order gives.
+- The search's argument for a collision holds, step by step. It's proved that no collision is
+  reported without that check, and that every order of the blamed faces then has one of those
+  faults, whichever way the unmarked creases fold.
 - The first face starts the sheet's top edge, and outlines follow the edge in straight lines.
 
 **Only tested**
@@ -94,3 +127,10 @@ of the checks below, is only tested.
 - What `faces` lists, the terminal's drawing, and the marks in both drawings agree on random designs
   with a slow model that folds the sheet a quarter of a square at a time.
 - The picture shows each crease that you marked in its color. Its shapes only match examples.
+- The two checks on layers take as given each face's folded shape, which faces lie across a fold,
+  and which folds land on each other. Those, and the piles that `faces` lists, agree on small random
+  designs with a slow model that stacks the sheet a quarter of a square at a time.
+- In that model, a blamed group of up to 12 faces collides, and has no face to spare.
+- The edges that are drawn from above lie just where different faces show, and each number lies
+  inside its face. The colors of the two sides and the shading only match examples.
+- The search finishes on designs of the sizes above, and stops at its limit.
