@@ -1,9 +1,11 @@
 # Notes
 
 ## Open questions about the spec
-- **If `--layers` finds no order, what becomes of the unmarked creases in `check` and `draw`?** The
-  ticket doesn't say, so they stay as they are without it: the directions that pass the local tests
-  are counted and drawn as filled in. `complete` adds none of them.
+- **What if a mirrored direction can't fold?** On `sheet 2 2` with `V 1,0 1,2`, `M 0,1 1,1` and
+  `? 1,1 2,1`, the mirror asks for a mountain, and only a valley passes. The ticket has no exception,
+  but rules 5 and 8 outrank it, so that piece gets the valley. The same goes for a mirrored direction
+  that would make the layers collide. Nothing says that it gave way, since the ticket keeps today's
+  verdicts. Should something?
 
 ## Rules that must always hold
 1. A fold direction that I supplied is never changed.
@@ -18,6 +20,7 @@
    marks, and the paper never passes through itself.
 8. I'm only told of a collision if no choice of directions and order avoids it. Giving up is never
    presented as either answer.
+9. `--mirror` never adds a crease, or changes where a face lands.
 
 ## Other rules that a user would notice
 - A diagonal is at 45°, and any other slope is refused.
@@ -51,9 +54,21 @@ With `--layers`:
 - No face passes through a fold. Folds that land on each other nest or lie apart.
 - The answer is the same on every run and in every command, so work is counted and never timed. The
   limit covers checking the answer and finding the piles too.
+- If no order is found, `check` and `draw` keep the directions from the local tests.
 - The verdict takes the place of the warning about layers, which only follows giving up.
 - The group that's blamed for a collision can't be stacked even with the other faces cut away, and
   the creases to them. It has no face to spare, unless the work runs out while it's being narrowed.
   Another group may be smaller.
 - Each different pile is listed once, in the order of its numbers.
 - A face is numbered in the picture if its number fits inside it.
+
+With `--mirror`:
+- An unmarked piece takes the direction that I marked on any stretch of its image. Touching at a point
+  doesn't count, and if both directions are marked there, it takes neither. Only my marks are
+  mirrored, and never a direction that was filled in.
+- A mirrored direction is filled in, and not supplied. So the troublesome points are the same as
+  without the option, and only my own marks can be to blame for a collision.
+- A mirrored direction only gives way if no choice for the other pieces lets it stay, beside my marks
+  and the mirrored directions that do stay. Where one of several has to give way, it's the same one
+  on every run. Another choice may keep more of them.
+- A piece is mirrored even if it ends at a troublesome point.
