@@ -14,7 +14,8 @@ pub fn Crease.other_end(self, vertex: Size) -> Size {
 // `creases` has the crease that leaves by each heading.
 pub data Vertex { at: Point, creases: [Size?; 8] }
 
-// The vertices are the ends of the creases and the sheet's corners, in reading order.
+// The vertices are the ends of the creases and the sheet's corners, in reading order. The creases
+// are sorted by their lines, and then along them.
 pub type Mesh {
   pub readonly sheet: Sheet,
   pub readonly vertices: List<Vertex>,
@@ -147,6 +148,18 @@ pub spec fn Mesh.is_fully_split(self) -> Bool {
       }
     }
   }
+}
+
+// Returns the creases that overlap the line between two positions. Touching isn't overlapping.
+pub fn Mesh.creases_over(self, line: Line, start: Int, end: Int) -> [Crease] {
+  first =
+    @creases.partition_point(crease => @place_of(crease, crease.to) <= (sort_key(line), start))
+  last = @creases.partition_point(crease => @place_of(crease, crease.from) < (sort_key(line), end))
+  @creases[first..last]
+}
+
+fn Mesh.place_of(self, crease: Crease, end: Size) -> ((Int, Int), Int) {
+  (sort_key(crease.line), crease.line.axis.position(@vertices[end].at))
 }
 
 // A line that has creases on it. Its spans are in order, and don't overlap.
