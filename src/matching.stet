@@ -11,6 +11,8 @@ type Label = unseen | outer | inner
 type Node {
   mate: NodeId? = none,
   is_optional: Bool = false,
+  // No search pairs two pinned nodes with each other, or parts them.
+  is_pinned: Bool = false,
   label: Label = :unseen,
   // The next node toward the root, on a path that leaves this one by an unpaired edge.
   parent: NodeId? = none,
@@ -38,6 +40,34 @@ pub fn Matching.mate(self, node: NodeId) -> NodeId? { @nodes[node].mate }
 // Lets the node go without a mate.
 pub fn Matching.make_optional(edit self, node: NodeId) { @nodes[node].is_optional = true }
 
+// Pairs two neighbors or parts them, and keeps them so. That can leave other nodes, or these two,
+// without their mates, and it returns those. Neither may have another neighbor that's pinned.
+pub fn Matching.pin(edit self, a: NodeId, b: NodeId, are_paired: Bool) -> List<NodeId> {
+  @nodes[a].is_pinned = true
+  @nodes[b].is_pinned = true
+  if (@nodes[a].mate == b) == are_paired { return [] }
+
+  former_mates = [a, b].filter_map(node => @nodes[node].mate)
+  for node in former_mates { @nodes[node].mate = none }
+  if are_paired {
+    @nodes[a].mate = b
+    @nodes[b].mate = a
+  }
+
+  former_mates
+}
+
+pub fn Matching.unpin(edit self, a: NodeId, b: NodeId) {
+  @nodes[a].is_pinned = false
+  @nodes[b].is_pinned = false
+}
+
+// Whether pairing these neighbors would undo a pin.
+fn Matching.is_barred(self, node: NodeId, neighbor: NodeId) -> Bool {
+  @nodes[neighbor].is_pinned
+    and (@nodes[node].is_pinned or (@nodes[neighbor].mate is some(mate) and @nodes[mate].is_pinned))
+}
+
 // Gives `root` a mate if it needs one, and takes none from a node that needs one. If that can't be
 // done, it returns nodes that can't all be satisfied, whatever the others do.
 pub fn Matching.satisfy(edit self, root: NodeId) -> List<NodeId>? {
@@ -47,7 +77,8 @@ pub fn Matching.satisfy(edit self, root: NodeId) -> List<NodeId>? {
 
   // Only the tree is cleared, so that a short search is cheap in a large graph.
   for node in @outer + @inner {
-    @nodes[node] = Node { mate: @nodes[node].mate, is_optional: @nodes[node].is_optional }
+    Node { mate, is_optional, is_pinned, .. } = @nodes[node]
+    @nodes[node] = Node { mate, is_optional, is_pinned }
   }
 
   @outer.clear()
@@ -68,6 +99,8 @@ fn Matching.search(edit self, root: NodeId) -> Bool {
 
     for edge in 0..@graph.successors(node).size {
       neighbor = @graph.successors(node)[edge]
+      if @is_barred(node, neighbor) { continue }
+
       match @nodes[neighbor].label {
         :inner => {}
         :outer => @close_blossom(node, neighbor)

@@ -48,3 +48,30 @@ test "nodes are paired, or those that are blamed really can't be" (seed: u32) {
     }
   }
 }
+
+test "a pin holds, and the other nodes are paired around it if they can be" (seed: u32) {
+  var rng = random.new(seed)
+  for _ in 0..30 {
+    count = 2 + 2 * rng.below(6)
+    var neighbors = random_neighbors(edit rng, count)
+    (a, b) = (0, neighbors[0].first() else continue)
+    all = List.filled_by(count, node => u32(node))
+    var matching = Matching(Graph.of_lists(neighbors))
+    if all.any(node => matching.satisfy(node) is not none) { continue }
+
+    are_paired = rng.below(2) == 0
+    loose = matching.pin(u32(a), u32(b), are_paired)
+    is_satisfied = loose.all(node => matching.satisfy(node) is none)
+    expect (matching.mate(u32(a)) == u32(b)) == are_paired
+
+    // The model takes the edge away, and its two nodes too if they're paired.
+    neighbors[a].retain(node => node != b)
+    neighbors[b].retain(node => node != a)
+    rest = all.map(node => Int(node)).filter(node => not are_paired or (node != a and node != b))
+    expect is_satisfied == can_pair(neighbors, rest, rest)
+
+    matching.unpin(u32(a), u32(b))
+    expect loose.all(node => matching.satisfy(node) is none)
+    expect all.all(node => matching.mate(node) is some(mate) and matching.mate(mate) == node)
+  }
+}
