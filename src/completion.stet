@@ -32,8 +32,9 @@ pub spec fn fills_the_rest(mesh: Mesh, directions: [Direction?], troubles: [Trou
   }
 }
 
-// One troublesome point doesn't stop the rest of the sheet from being filled in.
-pub fn complete(mesh: Mesh) -> Completion {
+// One troublesome point doesn't stop the rest of the sheet from being filled in. `preferred` has
+// directions for some unmarked creases, which are taken unless they'd cause trouble.
+pub fn complete(mesh: Mesh, preferred: Map<Size, Direction> = Map()) -> Completion {
   claim keeps_given(mesh, result.directions)
   claim hides_no_trouble(mesh, result.directions, result.troubles)
   claim fills_the_rest(mesh, result.directions, result.troubles)
@@ -43,10 +44,17 @@ pub fn complete(mesh: Mesh) -> Completion {
   var solver = Solver(mesh, given, troubled_vertices(mesh, troubles))
   troubles.append(solver.solve())
 
+  // The trouble was found from the marks alone, so all the other meetings can pass together.
   is_troubled = troubled_vertices(mesh, troubles)
+  if not preferred.is_empty() {
+    solver = Solver(mesh, given, is_troubled)
+    solver.solve_preferring(preferred)
+  }
+
   directions = List.filled_by(mesh.creases.size, id => {
     crease = mesh.creases[id]
-    if crease.given is not none or is_stranded(mesh, is_troubled, crease) {
+    if crease.given is not none
+        or (is_stranded(mesh, is_troubled, crease) and not preferred.has(id)) {
       crease.given
     } else {
       some(solver.direction_of(id))
@@ -165,8 +173,67 @@ fn Solver.solve(edit self) -> List<Trouble> {
   conflicts
 }
 
+// The meetings have to be able to pass together. A preferred direction only gives way if it can't
+// stay beside those that do.
+fn Solver.solve_preferring(edit self, preferred: Map<Size, Direction>) {
+  for id, direction in preferred { _ = @pin(id, direction) }
+  if @satisfy_all() { return }
+
+  // Without the pins, each meeting that's stuck turns over a short chain of creases.
+  for id, _ in preferred { @unpin(id) }
+  if not @satisfy_all() { panic("the meetings can pass together") }
+
+  var turned_over = List<(Size, Direction)>()
+  for id, direction in preferred {
+    if @direction_of(id) == direction {
+      _ = @pin(id, direction)
+    } else {
+      turned_over.push((id, direction))
+    }
+  }
+
+  // A longer chain may spare some of them.
+  for (id, direction) in turned_over {
+    loose = @pin(id, direction)
+    if @satisfy_each(loose) { continue }
+
+    @unpin(id)
+    if not @satisfy_each(loose) { panic("the meetings passed before the pin") }
+  }
+}
+
+fn Solver.satisfy_all(edit self) -> Bool {
+  @satisfy_each(List.filled_by(@starts[@starts.size - 1], node => u32(node)))
+}
+
+// Satisfies all the nodes that it can, and returns whether that was all of them.
+fn Solver.satisfy_each(edit self, nodes: [NodeId]) -> Bool {
+  var are_satisfied = true
+  for node in nodes {
+    if @pairs.satisfy(node) is not none { are_satisfied = false }
+  }
+
+  are_satisfied
+}
+
+// Holds an unmarked crease to a direction, and returns the nodes that lost their mates.
+fn Solver.pin(edit self, id: Size, direction: Direction) -> List<NodeId> {
+  (from, to) = @ports_of(id)
+  @pairs.pin(from, to, direction is :mountain)
+}
+
+fn Solver.unpin(edit self, id: Size) {
+  (from, to) = @ports_of(id)
+  @pairs.unpin(from, to)
+}
+
 // Takes an unmarked crease. If nothing constrains it, it's a valley.
 fn Solver.direction_of(self, id: Size) -> Direction {
-  Ports { from: some(from), to: some(to) } = @ports[id] else panic("an unmarked crease has ports")
+  (from, to) = @ports_of(id)
   if @pairs.mate(from) == to { :mountain } else { :valley }
+}
+
+fn Solver.ports_of(self, id: Size) -> (NodeId, NodeId) {
+  Ports { from: some(from), to: some(to) } = @ports[id] else panic("an unmarked crease has ports")
+  (from, to)
 }

@@ -134,3 +134,56 @@ test "when marks are erased from a large design that passes, it's filled in agai
 
   expect tried >= 20
 }
+
+test "a preferred direction is taken, even beside trouble, unless it would cause some" {
+  split = mesh_of("sheet 5 2\nM 0,1 1,2\n? 2,0 2,1\n? 4,0 4,2")
+  done = complete(split, Map.of_pairs([(1, :mountain), (2, :mountain)]))
+  expect done.directions == [:mountain, :mountain, :mountain]
+  expect done.troubles is [:alone(_, :loose_end)]
+
+  forced = mesh_of("sheet 2 2\nV 1,0 1,2\nM 0,1 1,1\n? 1,1 2,1")
+  expect complete(forced, Map.of_pairs([(1, :mountain)]))
+    == Completion { directions: [:mountain, :valley, :valley, :valley], troubles: [] }
+}
+
+test "preferences change no trouble, and one only gives way if the model can't keep it" {
+  set_time_limit(120s)
+  flat = stacking.flat_stars().keys()
+  var rng = random.new(7), all_kept = 0, gave_way = 0
+  for round in 0..600 {
+    marks = ["MV???", "MV????????", "?"][round % 3]
+    split = mesh_of(samples.design_of(4, 4, samples.sound_lines(edit rng, 4, marks)))
+    var preferred = Map<Size, Direction>()
+    for id, crease in split.creases {
+      if crease.given is none and rng.below(5) <= round % 5 {
+        preferred[id] = Direction.all[rng.below(2)]
+      }
+    }
+
+    done = complete(split, preferred)
+    expect done.troubles == complete(split).troubles
+    reported = done.troubles.flat_map(trouble => trouble.vertices())
+    sound = List
+      .filled_by(split.vertices.size, id => Size(id))
+      .filter(id => not split.sheet.is_on_edge(split.vertices[id].at) and not reported.has(id))
+    expect sound.all(id => flat.has(marks_at(split, done.directions, id)))
+
+    var kept = split.creases.map(crease => crease.given)
+    for id, direction in preferred {
+      if done.directions[id] == direction { kept[id] = direction }
+    }
+
+    for id, direction in preferred {
+      if kept[id] is not none { continue }
+
+      var with_it = copy kept
+      with_it[id] = direction
+      expect not can_all_pass(split, flat, with_it, sound)
+      gave_way += 1
+    }
+
+    if preferred.size > 3 and preferred.all((id, _) => kept[id] is not none) { all_kept += 1 }
+  }
+
+  expect all_kept > 40 and gave_way > 400
+}
