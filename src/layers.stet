@@ -37,6 +37,12 @@ pub fn as_valley(folded: Folded, crease: Size) -> Fact {
   if folded.faces[hinge.left].placement.is_turned_over() { fact.reversed() } else { fact }
 }
 
+// Returns what it takes for a crease to fold in this direction.
+pub fn fact_for(folded: Folded, crease: Size, direction: Direction) -> Fact {
+  valley = as_valley(folded, crease)
+  if direction is :valley { valley } else { valley.reversed() }
+}
+
 pub fn Order.direction_of(self, folded: Folded, crease: Size) -> Direction {
   claim every fact: Fact, direction: Direction {
     if folds_as(fact, folded, crease, direction) and @has(fact) { result == direction }
@@ -107,8 +113,7 @@ fn marks_of(mesh: Mesh, folded: Folded) -> List<Fact> {
     invariant are_marks_of(marks, mesh, folded, id)
 
     direction = crease.given else continue
-    valley = as_valley(folded, id)
-    marks.push(if direction is :valley { valley } else { valley.reversed() })
+    marks.push(fact_for(folded, id, direction))
   }
 
   marks

@@ -1,6 +1,6 @@
 // Settles whether the layers can be stacked. The solver only proposes, and the checks decide.
 import ./cells { Cell, Face }
-import ./layers { Model, Order }
+import ./layers { Fact, Model, Order }
 import ./refutation { Lemma }
 import ./solver
 import ./work { Budget }
@@ -25,17 +25,18 @@ pub spec fn Verdict.is_right(self, model: Model) -> Bool {
   }
 }
 
-pub fn settle(model: Model, steps: Int) -> Verdict {
+// The order keeps what it can of `preferred`, which is never to blame for a collision.
+pub fn settle(model: Model, steps: Int, preferred: [Fact] = []) -> Verdict {
   claim result.is_right(model)
 
   var budget = Budget { steps }
-  search(model, edit budget) catch _ { :gave_up }
+  search(model, preferred, edit budget) catch _ { :gave_up }
 }
 
-fn search(model: Model, edit budget: Budget) -> Verdict {
+fn search(model: Model, preferred: [Fact], edit budget: Budget) -> Verdict {
   claim if succeeds { result.is_right(model) }
 
-  match solver.solve(model, model.faces(), edit budget) {
+  match solver.solve(model, model.faces(), edit budget, preferred) {
     :order(order) => {
       if not model.is_stacked_by(order, edit budget) { panic("the order that was found fails") }
       :stacked(Stack { order, cells: piled_cells(model, order, edit budget) })

@@ -31,6 +31,10 @@ data Pair { level: u32 = 0, position: u32 = 0, cause: Cause = :guess, is_seen: B
 type Solver {
   model: read Model,
   puzzle: read Puzzle,
+  // These are guessed first, so one only gives way if those before it rule it out. The first
+  // `preferred_done` of them have an order.
+  preferred: List<Literal>,
+  preferred_done: Size = 0,
   agenda: Agenda,
   pairs: List<Pair>,
   parities_of: List<List<u32>>,
@@ -49,10 +53,12 @@ type Solver {
   unpaid_steps: Int = 0,
 }
 
-// The group is in order, and the other faces are cut away.
-pub fn solve(model: Model, group: [Face], edit budget: Budget) -> Answer {
+// The group is in order, and the other faces are cut away. The order keeps what it can of
+// `preferred`, which is about faces of the group that overlap. A refutation never rests on that.
+pub fn solve(model: Model, group: [Face], edit budget: Budget, preferred: [Fact] = []) -> Answer {
   puzzle = Puzzle(model, group, edit budget)
-  var solver = Solver(model, puzzle), conflicts = 0
+  budget.spend(20 * preferred.size)
+  var solver = Solver(model, puzzle, preferred), conflicts = 0
   for id, parity in puzzle.parities {
     if parity.literals is [wrong_way] { solver.assert(opposite(wrong_way), :parity(u32(id))) }
   }
@@ -72,7 +78,7 @@ pub fn solve(model: Model, group: [Face], edit budget: Budget) -> Answer {
   }
 }
 
-fn Solver.new(model: Model, puzzle: Puzzle) -> Solver {
+fn Solver.new(model: Model, puzzle: Puzzle, preferred: [Fact]) -> Solver {
   count = puzzle.pairs.size
   var parities_of = List.filled(count, List<u32>())
   for id, parity in puzzle.parities {
@@ -82,6 +88,7 @@ fn Solver.new(model: Model, puzzle: Puzzle) -> Solver {
   Solver {
     model,
     puzzle,
+    preferred: preferred.map(fact => puzzle.literal(fact.lower, fact.upper)),
     agenda: Agenda(count),
     pairs: List.filled(count, Pair {}),
     parities_of,
@@ -101,15 +108,30 @@ fn Solver.order(self) -> Order {
   Order { covered }
 }
 
-// Always puts the earlier face below, since such guesses agree with one another: they make pleats.
 // Returns false if every pair has its order.
 fn Solver.guess(edit self) -> Bool {
-  open_end = @agenda.open_end
-  pair = @agenda.next(pair => not @holds[2 * pair] and not @holds[2 * pair + 1]) else return false
-  @unpaid_steps += open_end - @agenda.open_end
+  literal = @next_preferred() else @next_pleat() else return false
   @guesses.push(@trail.size)
-  @assert(2 * pair, :guess)
+  @assert(literal, :guess)
   true
+}
+
+fn Solver.next_preferred(edit self) -> Literal? {
+  while @preferred.get(@preferred_done) is some(literal) {
+    @preferred_done += 1
+    @unpaid_steps += 1
+    if not @holds[literal] and not @holds[opposite(literal)] { return literal }
+  }
+
+  none
+}
+
+// Always puts the earlier face below, since such guesses agree with one another: they make pleats.
+fn Solver.next_pleat(edit self) -> Literal? {
+  open_end = @agenda.open_end
+  pair = try @agenda.next(pair => not @holds[2 * pair] and not @holds[2 * pair + 1])
+  @unpaid_steps += open_end - @agenda.open_end
+  2 * pair
 }
 
 fn Solver.assert(edit self, literal: Literal, cause: Cause) {
@@ -151,6 +173,7 @@ fn Solver.undo_to(edit self, level: Size) {
 
   @guesses.truncate(level)
   @followed = start
+  @preferred_done = 0
 }
 
 // Asserts what follows from the next literal on the trail.

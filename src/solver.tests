@@ -63,3 +63,36 @@ test "each answer for a partly marked map passes its check" {
 
   expect stacked > 10 and collisions > 10
 }
+
+test "preferences change no answer, and one only gives way if the layers can't keep it" {
+  set_time_limit(120s)
+  var rng = random.new(8), kept_count = 0, gave_way = 0, collisions = 0
+  for _ in 0..300 {
+    found = analysis.analyze(samples.small_design(edit rng).text())
+    model = Model.of(found.mesh, found.folded else panic("the angles are sound"))
+    preferred = model.folds.filter(_ => rng.below(3) > 0).map(fold => {
+      valley = Fact { lower: fold.front, upper: fold.back }
+      if rng.below(2) == 0 { valley } else { valley.reversed() }
+    })
+
+    var budget = Budget { steps: 1_000_000_000 }
+    match solve(model, model.faces(), edit budget, preferred) {
+      :order(order) => {
+        expect model.is_stacked_by(order, edit budget)
+        kept = preferred.filter(fact => order.has(fact))
+        kept_count += kept.size
+        for fact in preferred.filter(fact => not order.has(fact)) {
+          with_it = Model { ..model, marks: model.marks + kept + [fact] }
+          expect solve(with_it, model.faces(), edit budget) is :refutation(_)
+          gave_way += 1
+        }
+      }
+      :refutation(lemmas) => {
+        expect refutation.refutes(model, model.faces(), lemmas, edit budget)
+        collisions += 1
+      }
+    }
+  }
+
+  expect kept_count > 200 and gave_way > 200 and collisions > 20
+}
