@@ -6,6 +6,7 @@ import ./grid { Point }
 import ./layers { Model, Order }
 import ./meetings { Trouble }
 import ./mesh { Mesh }
+import ./mirror
 import ./pattern { Direction, Stroke }
 import ./placement { unmoved }
 import ./search { Verdict }
@@ -32,8 +33,9 @@ pub spec fn Analysis.keeps_marks(self, strokes: [Stroke]) -> Bool {
   }
 }
 
-// With `max_steps`, it searches for an order of the layers too.
-pub fn analyze(design: Str, max_steps: Int? = none) -> Analysis {
+// With `max_steps`, it searches for an order of the layers too. With `should_mirror`, unmarked
+// creases take the directions that are marked on their images, wherever they can.
+pub fn analyze(design: Str, max_steps: Int? = none, should_mirror: Bool = false) -> Analysis {
   claim if succeeds {
     pattern.parse(design) returns written
       and result.mesh.sheet == written.sheet
@@ -70,7 +72,8 @@ pub fn analyze(design: Str, max_steps: Int? = none) -> Analysis {
   }
 
   split = mesh.split(pattern.parse(design))
-  Completion { directions, troubles } = completion.complete(split)
+  mirrored: Map<Size, Direction> = if should_mirror { mirror.directions(split) } else { Map() }
+  Completion { directions, troubles } = completion.complete(split, mirrored)
   folded = if meetings.have_sound_angles(split) {
     some(folding.fold(faces.trace(split)) else panic("sound angles make all routes agree"))
   } else {
@@ -81,7 +84,8 @@ pub fn analyze(design: Str, max_steps: Int? = none) -> Analysis {
   if max_steps is some(steps) and found.troubles.is_empty() {
     paper = found.folded else panic("wrong angles are trouble")
     model = Model.of(found.mesh, paper)
-    verdict = search.settle(model, steps)
+    preferred = mirrored.map((id, direction) => layers.fact_for(paper, id, direction))
+    verdict = search.settle(model, steps, preferred)
     if verdict is :stacked(stack) {
       prove every id in 0..model.marks.size { not model.has_fault(stack.order, :wrong_way(id)) }
       found.directions = directions_in(found.mesh, paper, stack.order)

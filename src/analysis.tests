@@ -35,3 +35,42 @@ test "a damaged design is refused or reported on" (position: u16, new_byte: u8?)
   expect report.check(found).contains(report.caveat)
   expect picture.svg(found).ends_with("</svg>\n")
 }
+
+// Marks each mirrored direction by hand, as the designer had to.
+fn marked_twice(design: Str, split: Mesh) -> Text {
+  lines = mirror.directions(split).map((id, direction) => {
+    crease = split.creases[id]
+    "{direction.letter} {split.vertices[crease.from].at} {split.vertices[crease.to].at}\n"
+  })
+
+  design + lines.join("")
+}
+
+test "mirroring changes no face or verdict, and does what marking twice does if that folds" {
+  set_time_limit(120s)
+  var rng = random.new(9), folds_count = 0, clashes = 0
+  for round in 0..1500 {
+    design = samples.small_design(edit rng).text()
+    max_steps = if round % 2 == 0 { some(search.max_steps) } else { none }
+    (plain, found) = (analyze(design, max_steps), analyze(design, max_steps, true))
+    expect found.mesh.creases == plain.mesh.creases and found.folded == plain.folded
+    expect found.troubles == plain.troubles and report.summary(found) == report.summary(plain)
+
+    mirrored = mirror.directions(found.mesh)
+    if mirrored.is_empty() {
+      expect found.directions == plain.directions
+      continue
+    }
+
+    twice = analyze(marked_twice(design, found.mesh), max_steps)
+    if twice.troubles.is_empty() and twice.layers is none | some(:stacked(_)) {
+      expect mirrored.all((id, direction) => found.directions[id] == direction)
+      expect max_steps is not none or found.directions == twice.directions
+      folds_count += 1
+    } else if plain.troubles.is_empty() {
+      clashes += 1
+    }
+  }
+
+  expect folds_count > 50 and clashes > 20
+}

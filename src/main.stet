@@ -14,6 +14,7 @@ import ./search
 // or ? if it's unmarked.
 data Options {
   layers: Bool,  // search for directions and an order of the layers that avoid a collision
+  mirror: Bool,  // fill in each unmarked crease like its left-right mirror image, if it can fold so
   command: Command,
 }
 
@@ -40,8 +41,8 @@ fn read_design(file: cli.FileOrDash) -> Text {
   bytes.into_text() else fail InvalidInput { message: "the design isn't UTF-8 text" }
 }
 
-fn analyze(design: Str, max_steps: Int? = none) -> Analysis {
-  analysis.analyze(design, max_steps) catch e {
+fn analyze(design: Str, max_steps: Int? = none, should_mirror: Bool = false) -> Analysis {
+  analysis.analyze(design, max_steps, should_mirror) catch e {
     message = match e {
       pattern.InvalidLine(line) => "line {line.line_number}: {line.mistake.message}"
       mesh.Contradiction(lines) =>
@@ -58,7 +59,7 @@ fn Command.file(self) -> cli.FileOrDash {
   }
 }
 
-fn run(command: Command, max_steps: Int?) -> u8 {
+fn run(command: Command, max_steps: Int?, should_mirror: Bool) -> u8 {
   // Unless the layers were settled, a verdict never goes out without the warning about them.
   claim if succeeds and result != output_lost and (max_steps is none or result == search_gave_up) {
     if command is :check(_) {
@@ -71,7 +72,7 @@ fn run(command: Command, max_steps: Int?) -> u8 {
   // The exit code and all that's said come from the analysis of the design that was read.
   claim if succeeds and result != output_lost {
     any read_design(_) returned design {
-      analysis.analyze(design, max_steps) returns found
+      analysis.analyze(design, max_steps, should_mirror) returns found
         and (result == 0)
           == (found.troubles.is_empty() and found.layers is none | some(:stacked(_)))
         and (result == search_gave_up) == (found.layers is some(:gave_up))
@@ -85,7 +86,7 @@ fn run(command: Command, max_steps: Int?) -> u8 {
   }
 
   design = read_design(command.file())
-  found = analyze(design, max_steps)
+  found = analyze(design, max_steps, should_mirror)
   output = match command {
     :check(_) => report.check(found)
     :complete(_) => report.completed(design, found)
@@ -118,5 +119,5 @@ fn tell(exit_code: u8, message: Str) -> u8 {
 fn main() -> u8 {
   options = cli.read<Options>("creases") catch e { return cli.report(e) }
   max_steps = if options.layers { some(search.max_steps) } else { none }
-  run(options.command, max_steps) catch e { tell(invalid_input, e.message) }
+  run(options.command, max_steps, options.mirror) catch e { tell(invalid_input, e.message) }
 }

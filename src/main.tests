@@ -248,3 +248,120 @@ test "--layers changes nothing when the local tests find trouble" with scenarios
     expect without.exit_code == 1 and run_command("{command} --layers -", input: design) == without
   })
 }
+
+const flaps = "sheet 4 1\nM 1,0 1,1\n? 3,0 3,1\n"
+
+fn filled_in(design: Str, added: Str) -> CommandResult {
+  CommandResult { stdout: "{design}\n# Filled in. {report.caveat}\n{added}", stderr: all_pass }
+}
+
+fn stacked_with(design: Str, added: Str) -> CommandResult {
+  CommandResult { stdout: "{design}\n# Filled in. {report.stacked}\n{added}", stderr: can_stack }
+}
+
+test "both flaps only fold the same way with --mirror" with scenarios {
+  with_tool(() => {
+    expect run_command("complete --mirror -", input: flaps) == filled_in(flaps, "M 3,0 3,1\n")
+    expect run_command("complete -", input: flaps) == filled_in(flaps, "V 3,0 3,1\n")
+    expect run_command("--help").stdout.contains("--mirror")
+  })
+}
+
+test "complete adds the mirrored directions among the others" with scenarios {
+  (design, added) = each(
+    (
+      "sheet 5 2\nM 4,0 5,1\n? 0,1 1,0\nM 0,1 1,2\n? 4,2 5,1\n? 2,0 2,2\n",
+      "V 2,0 2,2\nM 1,0 0,1\nM 5,1 4,2\n",
+    ),
+    (
+      "sheet 10 2\nM 1,0 1,2\nV 9,0 9,2\nM 3,0 3,1\n? 3,1 3,2\n? 7,0 7,2\n? 5,0 5,2\n",
+      "M 3,1 3,2\nV 5,0 5,2\nM 7,0 7,2\n",
+    ),
+  )
+  with_tool(() => {
+    expect run_command("complete --mirror -", input: design) == filled_in(design, added)
+  })
+}
+
+test "the other pieces are filled in to suit the mirrored ones" with scenarios {
+  design = "sheet 4 2\nM 1,0 1,2\nV 0,1 1,1\n? 1,1 4,1\n? 3,0 3,2\n"
+  added = "M 1,1 3,1\nV 3,1 4,1\nM 3,0 3,1\nM 3,1 3,2\n"
+  with_tool(() => {
+    expect run_command("complete --mirror -", input: design) == filled_in(design, added)
+    expect run_command("complete --layers --mirror -", input: design) == stacked_with(design, added)
+  })
+}
+
+test "a mirrored direction is counted and drawn as filled in" with scenarios {
+  with_tool(() => {
+    expect run_command("check --mirror -", input: flaps) == CommandResult {
+      stdout: """
+        Sheet     4 by 1
+        Creases   2 (1 supplied, 1 filled in, 0 left unmarked)
+        Meetings  0
+        Faces     3
+        Folded    2 by 1
+
+        {"  {"█".repeat(32)}\n".repeat(8)}
+        Every meeting passes the local tests.
+        Passing the local tests doesn't prove that the layers can't collide.
+
+        """,
+    }
+
+    drawn = run_command("draw --mirror -", input: flaps).stdout
+    expect drawn.contains("points='160,244 160,364' stroke='#c62f3e'/>")
+    expect drawn.contains("points='400,244 400,364' stroke='#c62f3e' stroke-dasharray")
+  })
+}
+
+test "mirrored flaps lie on the same side of the pile" with scenarios {
+  with_tool(() => {
+    expect run_command("faces --mirror --layers -", input: flaps.replace("M", "V"))
+      == CommandResult {
+        stdout: """
+          front 0,0 1,0 1,1 0,1 -> 0,0 1,0 1,1 0,1
+          back  1,0 3,0 3,1 1,1 -> 1,0 -1,0 -1,1 1,1
+          front 3,0 4,0 4,1 3,1 -> -1,0 0,0 0,1 -1,1
+          pile 1 2
+          pile 3 2
+
+          """,
+        stderr: can_stack,
+      }
+  })
+}
+
+test "a mirrored direction that would cause trouble gives way, and the rest stay" with scenarios {
+  design = "sheet 6 4\nV 3,0 3,4\nM 0,2 3,2\n? 3,2 6,2\nM 0,1 1,0\n? 5,0 6,1\n"
+  with_tool(() => {
+    expect run_command("complete --mirror -", input: design)
+      == filled_in(design, "V 3,2 6,2\nM 5,0 6,1\n")
+  })
+}
+
+test "a mirrored direction that would collide only gives way with --layers" with scenarios {
+  design = "sheet 9 2\nV 4,0 4,2\n? 5,0 5,2\nM 0,1 1,0\n? 8,0 9,1\n"
+  with_tool(() => {
+    expect run_command("complete --mirror -", input: design)
+      == filled_in(design, "M 8,0 9,1\nV 5,0 5,2\n")
+    expect run_command("complete --mirror --layers -", input: design)
+      == stacked_with(design, "M 8,0 9,1\nM 5,0 5,2\n")
+  })
+}
+
+test "trouble or a collision among the marks doesn't stop the mirroring" with scenarios {
+  troubled = "sheet 4 2\nM 1,0 1,1\n? 3,0 3,1\n"
+  colliding = "sheet 9 1\nV 4,0 4,1\nV 5,0 5,1\nM 1,0 1,1\n? 8,0 8,1\n"
+  with_tool(() => {
+    expect run_command("complete --mirror -", input: troubled) == CommandResult {
+      ..run_command("complete -", input: troubled),
+      stdout: filled_in(troubled, "M 3,0 3,1\n").stdout,
+    }
+
+    expect run_command("complete --mirror --layers -", input: colliding)
+      == CommandResult { exit_code: 1, stdout: colliding, stderr: collides }
+    expect run_command("draw --mirror --layers -", input: colliding).stdout
+      .contains("points='466.67,277.33 466.67,330.67' stroke='#c62f3e' stroke-dasharray")
+  })
+}

@@ -129,9 +129,15 @@ pub fn completed(design: Str, analysis: Analysis) -> Text {
 }
 
 // However an added line is read, it doesn't lie over any part of a crease that the designer marked.
-pub proof fn added_lines_avoid_marks(design: Str, max_steps: Int?, marked: Stroke, added: Stroke) {
+pub proof fn added_lines_avoid_marks(
+  design: Str,
+  max_steps: Int?,
+  should_mirror: Bool,
+  marked: Stroke,
+  added: Stroke,
+) {
   claim if pattern.parse(design) returns written
-      and analysis.analyze(design, max_steps) returns found
+      and analysis.analyze(design, max_steps, should_mirror) returns found
       and completed(design, found) returns text {
     every line in text.bytes[design.size..].line_list() {
       if written.strokes.has(marked)
