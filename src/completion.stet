@@ -195,22 +195,18 @@ fn Solver.solve_preferring(edit self, preferred: Map<Size, Direction>) {
   // A longer chain may spare some of them.
   for (id, direction) in turned_over {
     loose = @pin(id, direction)
-    if @satisfy_each(loose) { continue }
+    if @pairs.satisfy_by_turns(loose) { continue }
 
     @unpin(id)
-    if not @satisfy_each(loose) { panic("the meetings passed before the pin") }
+    if not @pairs.satisfy_by_turns(loose) { panic("the meetings passed before the pin") }
   }
 }
 
-fn Solver.satisfy_all(edit self) -> Bool {
-  @satisfy_each(List.filled_by(@starts[@starts.size - 1], node => u32(node)))
-}
-
 // Satisfies all the nodes that it can, and returns whether that was all of them.
-fn Solver.satisfy_each(edit self, nodes: [NodeId]) -> Bool {
+fn Solver.satisfy_all(edit self) -> Bool {
   var are_satisfied = true
-  for node in nodes {
-    if @pairs.satisfy(node) is not none { are_satisfied = false }
+  for root in 0..@starts[@starts.size - 1] {
+    if @pairs.satisfy(u32(root)) is not none { are_satisfied = false }
   }
 
   are_satisfied

@@ -71,11 +71,37 @@ fn Matching.is_barred(self, node: NodeId, neighbor: NodeId) -> Bool {
 // Gives `root` a mate if it needs one, and takes none from a node that needs one. If that can't be
 // done, it returns nodes that can't all be satisfied, whatever the others do.
 pub fn Matching.satisfy(edit self, root: NodeId) -> List<NodeId>? {
-  if @nodes[root].mate is not none or @nodes[root].is_optional { return none }
+  if not @needs_mate(root) { return none }
 
-  to_blame = if @search(root) { none } else { some(@outer + @inner) }
+  to_blame = if @search(root, @nodes.size) is :stuck { some(@outer + @inner) } else { none }
+  @clear_tree()
+  to_blame
+}
 
-  // Only the tree is cleared, so that a short search is cheap in a large graph.
+// Satisfies a few nodes, and returns false as soon as one is stuck. They take turns to search ever
+// farther, since one is often stuck close by while another could roam the whole graph.
+pub fn Matching.satisfy_by_turns(edit self, roots: [NodeId]) -> Bool {
+  var reach = 1
+  while roots.any(root => @needs_mate(root)) {
+    reach *= 4
+    for root in roots {
+      if not @needs_mate(root) { continue }
+
+      outcome = @search(root, reach)
+      @clear_tree()
+      if outcome is :stuck { return false }
+    }
+  }
+
+  true
+}
+
+fn Matching.needs_mate(self, node: NodeId) -> Bool {
+  @nodes[node].mate is none and not @nodes[node].is_optional
+}
+
+// Only the tree is cleared, so that a short search is cheap in a large graph.
+fn Matching.clear_tree(edit self) {
   for node in @outer + @inner {
     Node { mate, is_optional, is_pinned, .. } = @nodes[node]
     @nodes[node] = Node { mate, is_optional, is_pinned }
@@ -83,18 +109,22 @@ pub fn Matching.satisfy(edit self, root: NodeId) -> List<NodeId>? {
 
   @outer.clear()
   @inner.clear()
-  to_blame
 }
 
-fn Matching.search(edit self, root: NodeId) -> Bool {
+type Outcome = paired | stuck | unfinished
+
+// Goes on from at most `reach` outer nodes.
+fn Matching.search(edit self, root: NodeId, reach: Int) -> Outcome {
   @make_outer(root)
   var next = 0
   while next < @outer.size {
+    if next == reach { return :unfinished }
+
     node = @outer[next]
     next += 1
     if @nodes[node].is_optional {
       @flip_path(@nodes[node].mate.take())
-      return true
+      return :paired
     }
 
     for edge in 0..@graph.successors(node).size {
@@ -110,7 +140,7 @@ fn Matching.search(edit self, root: NodeId) -> Bool {
           @inner.push(neighbor)
           mate = @nodes[neighbor].mate else {
             @flip_path(neighbor)
-            return true
+            return :paired
           }
 
           @make_outer(mate)
@@ -119,7 +149,7 @@ fn Matching.search(edit self, root: NodeId) -> Bool {
     }
   }
 
-  false
+  :stuck
 }
 
 fn Matching.make_outer(edit self, node: NodeId) {
