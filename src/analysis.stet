@@ -97,6 +97,16 @@ pub fn analyze(design: Str, max_steps: Int? = none, should_mirror: Bool = false)
   found
 }
 
+// Mirroring adds no crease, moves no face, and neither causes trouble nor hides any.
+pub proof fn mirroring_only_changes_directions(design: Str, max_steps: Int?) {
+  claim if analyze(design, max_steps, false) returns plain
+      and analyze(design, max_steps, true) returns mirrored {
+    mirrored.mesh == plain.mesh
+      and mirrored.folded == plain.folded
+      and mirrored.troubles == plain.troubles
+  }
+}
+
 fn directions_in(mesh: Mesh, folded: Folded, order: Order) -> List<Direction?> {
   claim result.size == mesh.creases.size
   claim every id, direction in result { direction == order.direction_of(folded, id) }

@@ -14,8 +14,7 @@ pub fn Crease.other_end(self, vertex: Size) -> Size {
 // `creases` has the crease that leaves by each heading.
 pub data Vertex { at: Point, creases: [Size?; 8] }
 
-// The vertices are the ends of the creases and the sheet's corners, in reading order. The creases
-// are sorted by their lines, and then along them.
+// The vertices are the ends of the creases and the sheet's corners, in reading order.
 pub type Mesh {
   pub readonly sheet: Sheet,
   pub readonly vertices: List<Vertex>,
@@ -34,6 +33,8 @@ pub type Mesh {
   claim lists_creases(@vertices, @creases)
   // No two vertices are at the same point.
   claim are_apart(@vertices)
+  // The creases are sorted by their lines, and then along them.
+  claim creases_are_in_order(@vertices, @creases)
 
 spec fn Crease.leaves(self, vertex: Int, heading: Int) -> Bool {
   (@from == vertex and heading == @line.axis.forward)
@@ -150,8 +151,21 @@ pub spec fn Mesh.is_fully_split(self) -> Bool {
   }
 }
 
-// Returns the creases that overlap the line between two positions. Touching isn't overlapping.
+// The crease overlaps the line between two positions. Touching isn't overlapping.
+pub spec fn Mesh.lies_over(self, crease: Crease, line: Line, start: Int, end: Int) -> Bool {
+  crease.line == line and start < @span_of(crease).end and @span_of(crease).start < end
+}
+
 pub fn Mesh.creases_over(self, line: Line, start: Int, end: Int) -> [Crease] {
+  require start < end
+  claim every crease in result {
+    @creases.has(crease) and @lies_over(crease, line, start, end)
+  }
+
+  claim every crease in @creases {
+    if @lies_over(crease, line, start, end) { result.has(crease) }
+  }
+
   first =
     @creases.partition_point(crease => @place_of(crease, crease.to) <= (sort_key(line), start))
   last = @creases.partition_point(crease => @place_of(crease, crease.from) < (sort_key(line), end))

@@ -125,6 +125,19 @@ spec fn pieces_are_in_order(pieces: [(Line, Span)]) -> Bool {
   }
 }
 
+spec fn creases_are_in_order(vertices: [Vertex], creases: [Crease]) -> Bool {
+  every j in 0..creases.size {
+    every i in 0..j { is_ahead_of(creases[i], creases[j], vertices) }
+  }
+}
+
+spec fn is_ahead_of(a: Crease, b: Crease, vertices: [Vertex]) -> Bool {
+  end = vertices.get(a.to) else return false
+  start = vertices.get(b.from) else return false
+  is_before(a.line, b.line)
+    or (a.line == b.line and a.line.axis.position(end.at) <= b.line.axis.position(start.at))
+}
+
 spec fn are_ids_of(ids: Map<Point, Size>, vertices: [Vertex]) -> Bool {
   every at, id in ids { id < vertices.size and vertices[id].at == at }
 }
