@@ -52,6 +52,16 @@ awk 'BEGIN {
 expect_exit 1 check slip
 [ "$(grep '^Face ' out | cut -d : -f 1 | tr '\n' ' ')" = 'Face 501 Face 502 Face 503 ' ]
 
+# A pile of 1,001 whose left half is pleated gets the same pleats on its right.
+awk 'BEGIN {
+  print "sheet 1001 1"
+  for (x = 1; x <= 1000; x++) printf "%s %d,0 %d,1\n", (x > 500 ? "?" : x % 2 ? "M" : "V"), x, x
+}' > half
+"$PROGRAM" complete --layers --mirror half > out 2> err
+[ "$(tail -n 500 out)" = "$(awk 'BEGIN {
+  for (x = 501; x <= 1000; x++) printf "%s %d,0 %d,1\n", x % 2 ? "V" : "M", x, x
+}')" ]
+
 # This takes a long search, and every run comes to the same answer.
 map_with_rim 12 2 > rim
 expect_exit 0 complete rim

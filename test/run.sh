@@ -38,12 +38,30 @@ expect_exit 0 faces dense
 expect_exit 0 draw dense
 expect_line '</svg>'
 
+# With its left half marked, the rest is filled in.
+{ cat dense; awk -F '[ ,]' '/^[MV]/ && $2 <= 100 && $4 <= 100' completed; } > half
+expect_exit 0 check --mirror half
+expect_line 'Creases   239600 (119900 supplied, 119700 filled in, 0 left unmarked)'
+
+# Marks that are scattered over both halves clash with their images all over the sheet.
+{ cat dense; awk '/^[MV]/ { seed = (seed * 75 + 74) % 65537; if (seed % 10 < 3) print }' completed; } \
+  > scattered
+expect_exit 0 complete --mirror scattered
+mv out mirrored
+expect_exit 0 check mirrored
+expect_line 'Creases   239600 (239600 supplied, 0 filled in, 0 left unmarked)'
+
 # The largest sheet, with its diagonals all folded the same way.
 n=1000000000
 printf 'sheet %s %s\nM 0,0 %s,%s\nM 0,%s %s,0\n' $n $n $n $n $n $n > huge
 for command in complete faces draw check; do expect_exit 1 $command huge; done
 expect_line 'Folded    1000000000 by 500000000'
 expect_line '500000000,500000000: 4 mountains and 0 valleys meet, but the counts must differ by 2'
+
+# A mark at one end of the largest sheet is mirrored at the other.
+printf 'sheet %s %s\nM 0,1 1,0\n? %s,0 %s,1\n' $n $n $((n - 1)) $n > corners
+expect_exit 0 complete --mirror corners
+expect_line 'M 999999999,0 1000000000,1'
 
 # Output that can't be written isn't taken for a pass.
 if [ -w /dev/full ]; then
