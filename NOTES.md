@@ -72,3 +72,5 @@ With `--mirror`:
   and the mirrored directions that do stay. Where one of several has to give way, it's the same one
   on every run. Another choice may keep more of them.
 - A piece is mirrored even if it ends at a troublesome point.
+- If the work runs out before the layers are settled, the search gives up. It doesn't drop mirrored
+  directions to get an answer.

@@ -74,6 +74,26 @@ second, however large the sheet. Deep piles with only some creases marked are th
 such faces can use up the limit. So does any design with more than about 2,500 faces in a pile, or
 25,000 in all.
 
+## Marking one half
+    printf 'sheet 4 1\nM 1,0 1,1\n? 3,0 3,1\n' | tmp/main complete --mirror -    # adds M 3,0 3,1
+
+With `--mirror`, any command fills in each unmarked piece of a crease, from one meeting to the next,
+with the direction that you marked on its image. On a sheet W wide, the image of x,y is W−x,y. It
+works from either half to the other, and with or without `--layers`.
+
+- It's enough that your marks overlap a part of the image, but touching it at a point doesn't count.
+  If they overlap it with both directions, the piece takes neither.
+- The other pieces are filled in as usual, and needn't match their images. Nor need your marks.
+- A mirrored direction counts as filled in, and not as supplied.
+- **A mirrored direction gives way if it can't fold:** if it would make a point fail, or with
+  `--layers`, make the layers collide. The others stay, and nothing is reported. This happens to a
+  straight crease that crosses a fold down the middle, since it has to change direction there.
+
+So the option never causes trouble or a collision. With it, the 500 by 500 grid above takes up to
+about 15 s, if marks clash with their images all over the sheet. A search with `--layers` is about as
+hard as if you had marked both halves. So it may give up on a design that it settles without the
+option, as on some piles of 200 faces with scattered marks.
+
 ## How sure it is
 The proofs cover runs that give a verdict. That a valid design is accepted, and never stops at one
 of the checks below, is only tested.
@@ -100,6 +120,9 @@ of the checks below, is only tested.
   just when the search gave up. That the summary reaches standard error, and what the picture says,
   is only tested.
 - The search is held to every mark of yours, and to no other direction.
+- `--mirror` adds no crease, moves no face, and changes no troublesome point. The direction that it
+  asks for on an unmarked piece is the one that you marked on the image, and it asks for none if you
+  marked both or neither. That the piece then gets that direction is only tested.
 
 **Checked on every run**
 - After filling in, every meeting that isn't trouble has all its directions, and passes the wedge
@@ -133,4 +156,7 @@ of the checks below, is only tested.
 - In that model, a blamed group of up to 12 faces collides, and has no face to spare.
 - The edges that are drawn from above lie just where different faces show, and each number lies
   inside its face. The colors of the two sides and the shading only match examples.
+- On small random designs, mirrored directions all stay if they can fold together. One only gives
+  way if it can't stay beside the rest, going by an exhaustive search for the local tests, and by
+  the search's own answer for the layers.
 - The search finishes on designs of the sizes above, and stops at its limit.
