@@ -89,14 +89,20 @@ works from either half to the other, and with or without `--layers`.
   `--layers`, make the layers collide. The others stay, and nothing is reported. This happens to a
   straight crease that crosses a fold down the middle, since it has to change direction there.
 
-So the option never causes trouble or a collision. With it, the 500 by 500 grid above takes up to
-about 15 s, if marks clash with their images all over the sheet. A search with `--layers` is about as
-hard as if you had marked both halves. So it may give up on a design that it settles without the
-option, as on some piles of 200 faces with scattered marks.
+So the option never makes a point fail, and never leads `--layers` to report a collision. Without
+`--layers`, the mirrored directions may collide where the usual ones wouldn't.
+
+With `--mirror`, the 500 by 500 grid above takes up to about 15 s, if marks clash with their images
+all over the sheet. A search with `--layers` can be much harder, and may give up on a design that it
+settles at once without the option. That has happened with one half marked and only 82 faces.
 
 ## How sure it is
 The proofs cover runs that give a verdict. That a valid design is accepted, and never stops at one
-of the checks below, is only tested.
+of the checks below, is only tested. So is reading the options.
+
+They're mostly about what the program finds, and not how it's shown. Unless a rule below says
+otherwise, what's printed or drawn is only tested. That includes the verdicts in `check`'s report and
+in the picture, the troublesome points and the blamed faces that they show, and the list of faces.
 
 **Proved**
 - Each crease is read with the mark and the ends that its line gives. Splitting and filling in never
@@ -109,20 +115,21 @@ of the checks below, is only tested.
 - Once they're split, creases only meet at their ends, and a point has just the creases that end
   there.
 - A point inside the sheet that you marked fully is found to be trouble unless its mountains and
-  valleys differ by two. That the report lists and marks all the trouble found is only tested.
+  valleys differ by two.
 - A crease is only left unmarked if it ends at a troublesome point.
-- The first face is held still. The routes cross one hinge for each crease, along its line, and the
-  crease lies on the outlines of both faces that the hinge joins. This needs the last check below.
+- The first face is held still. The paper is folded along every crease, and nowhere else, and each
+  crease lies on the outlines of the two faces that it joins. This needs the last check below.
 - A face is never stretched, and reflecting it over a crease leaves that crease in place.
-- The report of `check`, and the summary that the other commands give, end with the warning about
-  layers, unless `--layers` settled them. Then they give the verdict that the search came to. A
-  command succeeds just when no trouble was found and any search found an order, and exits with 4
-  just when the search gave up. That the summary reaches standard error, and what the picture says,
-  is only tested.
-- The search is held to every mark of yours, and to no other direction.
-- `--mirror` adds no crease, moves no face, and changes no troublesome point. The direction that it
-  asks for on an unmarked piece is the one that you marked on the image, and it asks for none if you
-  marked both or neither. That the piece then gets that direction is only tested.
+- A command exits with 0 just when no trouble was found and, with `--layers`, an order was found. It
+  exits with 4 just when the search gave up.
+- Unless `--layers` settled the layers, `check`'s report ends with the warning about them.
+- The other commands' summary ends with that warning too, or else with the answer that the search
+  found. That the summary reaches standard error is only tested.
+- An answer about the layers takes all your marks into account. A direction that was filled in is
+  never to blame for a collision.
+- `--mirror` adds no crease, moves no face, and changes no troublesome point.
+- For an unmarked piece, `--mirror` asks for the direction that you marked on its image, and for none
+  if you marked both or neither. That the piece then gets that direction is only tested.
 
 **Checked on every run**
 - After filling in, every meeting that isn't trouble has all its directions, and passes the wedge
