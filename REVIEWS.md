@@ -63,3 +63,55 @@ print "The layers can be stacked" for a collision, to number the blamed faces wr
 "Every meeting passes" with one point in trouble. The claims of `report.check`, `report.summary` and
 `main.run` were all still proved, since `closing_lines` and `verdict` have no claims. The program as
 committed prints these rightly. README.md is corrected, here and for questions 2 and 3.
+
+## 2027-01-09, second review, at caf3026
+One bug: `--mirror` can take minutes. No wrong answer was found. The bug in the picture, above, is
+still there, since no code has changed.
+
+### What was tried
+- `--layers` on 190 larger designs of the kinds that people fold: box pleats, repeated simple folds,
+  and Miura, Yoshimura, waterbomb and twist tessellations. For the 165 that were stacked, of up to
+  3,456 faces, a separately written model checked the directions, the folded corners, every pile, and
+  the side that `draw` shows at every spot. The other 25 gave up.
+- 76 stacked box pleats again: fully marked, turned by 90°, and with only the diagonals marked.
+- About 3,000 designs of up to 50 by 50 with wrong marks, against that model: the reported points,
+  each pixel and X of the terminal's drawing, and the circles in both halves of the picture.
+- About 1,000 designs with one wrong mark that gave a group of troublesome points. The largest group
+  had 102 points, on a 16 by 16 sheet. No group of up to 40 had a point to spare.
+- Speed, on tessellations of 128 and 256 squares a side, marked in 15 ways, with and without
+  `--mirror`. Also a strip of 600,000 faces, and `--layers` on 20,000 faces in shallow piles.
+- Options in any order, odd file names, links, a closed input or output, and odd ways to write numbers.
+- The pictures still haven't been rendered, since there was nothing to do it with.
+
+### Bugs
+1. **`--mirror` takes minutes on a waterbomb tessellation that's checked in under a second without it.**
+   - Input: this symmetric design of 256 by 256 squares, with `complete`'s own directions on its left
+     quarter. Then run `tmp/main check --mirror tmp/quarter.txt`.
+
+         awk -v n=256 'BEGIN { print "sheet", n, n
+           for (i = 1; i < n; i++) { print "?", i ",0", i "," n; if (i % 2 == 0) print "?", "0," i, n "," i }
+           for (y = 0; y < n; y++) for (x = 0; x < n; x++) { d = (x + y + int(y / 2)) % 2
+             print "?", x + d "," y, x + 1 - d "," y + 1 } }' |
+           tmp/main complete - | awk -F '[ ,]' '!/^[MV]/ || ($2 <= 64 && $4 <= 64)' > tmp/quarter.txt
+
+   - Right answer: a pass, within seconds. It has 147,008 creases, and takes 0.3 s without the option.
+     README.md gives about 15 s for ten times as many, with marks that clash all over the sheet.
+   - What it did: it passed, after 150 to 170 s in which it printed nothing. `complete` is as slow.
+     At 128 by 128 it takes 8 s, and at 200 by 200 a minute.
+   - With the right half marked, it took 31 s, and 292 s when each crease was written a square at a
+     time. A Yoshimura pattern of that size, with its left half and its right rim marked, took 55 s.
+     With the waterbomb's usual symmetric directions, which can all be mirrored, it takes 0.5 s.
+
+### For the owner to decide
+1. **Is `--layers` meant to settle an unmarked box-pleated design on a 24 or 32 grid?** It gave up on
+   19 of 34, after about 30 s each, and the smallest had 528 faces. They were tiled with square flaps
+   of mixed sizes, each with its outline, its diagonals, and the grid's lines from each side in to the
+   diagonals. It also gives up on `sheet 48 48` tiled with flaps of 8 by 8. README.md only warns of
+   partly marked piles, and of those over 2,500 faces.
+2. **Should `complete` repeat an old verdict that's no longer true?** Take `sheet 5 1` with
+   `M 2,0 2,1` and `? 3,0 3,1`, save what `complete --layers` prints, and change its V to M. Run that
+   again, and the file that it prints still says "The layers can be stacked without colliding",
+   since your text is kept. Only the exit code and standard error tell of the collision.
+3. **Is it a meeting where two lines of the file make one straight crease?** On `sheet 4 4`,
+   `M 2,0 2,3` with `M 2,1 2,4` is counted as 3 creases and 2 meetings. The same fold, written as
+   `M 2,0 2,4`, is 1 crease and no meeting.
