@@ -365,3 +365,24 @@ test "trouble or a collision among the marks doesn't stop the mirroring" with sc
       .contains("points='466.67,277.33 466.67,330.67' stroke='#c62f3e' stroke-dasharray")
   })
 }
+
+const once_stacked =
+  "sheet 5 1\nM 2,0 2,1\n? 3,0 3,1\n\n# Filled in. The layers can be stacked without colliding.\n"
+
+const now_collides = "\n# Checked again. No order of the layers avoids a collision.\n"
+
+test "complete corrects a verdict that's no longer true, and only once" with scenarios {
+  edited = "{once_stacked}M 3,0 3,1\n"
+  corrected = CommandResult { exit_code: 1, stdout: edited + now_collides, stderr: collides }
+  mended = "{once_stacked}V 3,0 3,1\n{now_collides}"
+  with_tool(() => {
+    expect run_command("complete --layers -", input: edited) == corrected
+    expect run_command("complete --layers -", input: corrected.stdout) == corrected
+    expect run_command("complete -", input: edited)
+      == CommandResult { stdout: "{edited}\n# Checked again. {report.caveat}\n", stderr: all_pass }
+    expect run_command("complete --layers -", input: mended) == CommandResult {
+      stdout: "{mended}\n# Checked again. {report.stacked}\n",
+      stderr: can_stack,
+    }
+  })
+}
