@@ -21,6 +21,7 @@
 8. I'm only told of a collision if no choice of directions and order avoids it. Giving up is never
    presented as either answer.
 9. `--mirror` never adds a crease, or changes where a face lands.
+10. The last verdict comment in a file that `complete` prints says what that run found.
 
 ## Other rules that a user would notice
 - A diagonal is at 45°, and any other slope is refused.
@@ -44,6 +45,8 @@
 - The terminal's drawing fills a pixel if paper covers any part of it.
 - A side of the sheet is at most 1,000,000,000 squares, which keeps the arithmetic exact.
 - `complete`, `faces` and `draw` print their verdict on standard error.
+- A verdict comment has to start its line, or follow the file's byte order mark. Its words are
+  compared exactly, so even a space after them makes it stale.
 
 With `--layers`:
 - If the local tests find trouble, the option changes nothing.

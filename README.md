@@ -50,6 +50,11 @@ If some point's angles are wrong, there's no silhouette. `check` then only lists
 points, and `draw` marks them on the unfolded sheet. Mend trouble in your own file, and not in what
 `complete` printed, where the directions that it chose count as yours.
 
+`complete` never alters your text. Above the directions that it adds, it puts a verdict comment:
+`# Filled in. ` and what it can say of the layers. If it adds none, and the last verdict comment in
+your file says something else, it adds `# Checked again. ` and this run's words. So the last such
+comment is always the one to go by.
+
 A 128 by 128 grid with every line and diagonal unmarked takes about 0.1 s. One of 500 by 500, with
 1.5 million creases, takes 2.5 s and 1.2 GB.
 
@@ -63,8 +68,8 @@ verdicts replaces the warning about layers. Faces are numbered from 1, as `faces
 | Exit | Verdict | What else you get |
 |-|-|-|
 | 0 | The layers can be stacked without colliding. | `complete` adds the directions that were found. `faces` lists each pile from the bottom up, as in `pile 1 2 3`. `draw` shows the model from above, colored by the side that shows. |
-| 1 | No order of the layers avoids a collision. | `check` lists a group of faces that collide even with the others cut away, and `draw` shades them. `complete` prints your design unchanged. |
-| 4 | The search for an order of the layers gave up. | The warning follows, and `complete` prints your design unchanged. |
+| 1 | No order of the layers avoids a collision. | `check` lists a group of faces that collide even with the others cut away, and `draw` shades them. `complete` adds no direction. |
+| 4 | The search for an order of the layers gave up. | The warning follows, and `complete` adds no direction. |
 
 **The search stops after 6 billion steps,** each about the work of comparing two faces. That takes up
 to about 30 s and 1 GB. Steps are counted and not timed, so every run gives the same answer.
@@ -111,7 +116,7 @@ in the picture, the troublesome points and the blamed faces that they show, and 
 - A mountain and a valley are only refused for overlapping if they do overlap.
 - `complete` prints your text unchanged, and adds a comment and the directions that it filled in.
   None is left out, and no added line lies over a crease that you marked. If `--layers` finds no
-  order, it adds nothing.
+  order, it adds no direction.
 - Once they're split, creases only meet at their ends, and a point has just the creases that end
   there.
 - A point inside the sheet that you marked fully is found to be trouble unless its mountains and
@@ -153,6 +158,8 @@ in the picture, the troublesome points and the blamed faces that they show, and 
   meet there.
 - Reported trouble is real: on small random designs, an exhaustive search finds no directions that
   avoid it. Larger ones that are known to pass are filled in again after marks are erased.
+- The last verdict comment that `complete` prints says what that run found, whatever comments a
+  random design already has, and no comment is added without need.
 - The faces tile the sheet, and there's a folded position whenever every route agrees.
 - What `faces` lists, the terminal's drawing, and the marks in both drawings agree on random designs
   with a slow model that folds the sheet a quarter of a square at a time.

@@ -16,6 +16,10 @@ pub const gave_up = "The search for an order of the layers gave up."
 
 pub const no_folded_position = "The faces have no folded position until the angles are mended."
 
+// A verdict comment is a line that begins with one of these.
+const filled_in = "# Filled in. "
+const checked_again = "# Checked again. "
+
 // Returns what may be said of the layers. If that's two sentences, `gap` goes between them.
 pub fn on_layers(analysis: Analysis, gap: Str) -> Text {
   // Neither answer is given unless the search found it.
@@ -103,29 +107,40 @@ spec fn lists_filled_in(lines: [List<u8>], analysis: Analysis, crease_count: Int
 }
 
 // Returns the design as it was written, followed by a line for each direction that was filled in.
-// It reads back with those directions, since a mark holds over an unmarked crease.
+// It reads back with those directions, since a mark holds over an unmarked crease. A verdict
+// comment goes before them, or by itself if the design's last one isn't what this run found.
 pub fn completed(design: Str, analysis: Analysis) -> Text {
   claim result.starts_with(design)
   claim if analysis.layers is some(:collision(_) | :gave_up) {
-    result == design
+    every line in result.bytes[design.size..].line_list() { words_in(line).size == 0 }
   } else {
     lists_filled_in(result.bytes[design.size..].line_list(), analysis, analysis.mesh.creases.size)
   }
 
   claim result == design
-    or (result[design.size] == '\n'
-      and result.contains(if analysis.layers is none { caveat } else { stacked }))
+    or (result[design.size] == '\n' and result.contains(on_layers(analysis, " ")))
 
-  if analysis.layers is some(:collision(_) | :gave_up) { return design }
+  has_no_order = analysis.layers is some(:collision(_) | :gave_up)
+  added: Text = if has_no_order { "" } else { filled_in_lines(analysis) }
+  remark = on_layers(analysis, " ")
+  if added.is_empty() and not has_stale_verdict(design, remark) { return design }
 
-  added = filled_in_lines(analysis)
-  if added.is_empty() { return design }
   gap = if design.ends_with("\n") { "\n" } else { "\n\n" }
-  remark = if analysis.layers is none { caveat } else { stacked }
-  spec heading = gap.bytes + "# Filled in. " + remark + "\n"
+  opening = if added.is_empty() { checked_again } else { filled_in }
+  spec heading = gap.bytes + opening + remark + "\n"
   proof notation.lines_join(heading, added)
   prove every line in heading.line_list() { words_in(line).size == 0 }
-  design + "{gap}# Filled in. {remark}\n{added}"
+  design + "{gap}{opening}{remark}\n{added}"
+}
+
+// Whether the design's last verdict comment says something else. It may have none.
+fn has_stale_verdict(design: Str, remark: Str) -> Bool {
+  for line in reverse design.lines() {
+    said = line.strip_prefix(filled_in) else line.strip_prefix(checked_again) else continue
+    return said != remark
+  }
+
+  false
 }
 
 // However an added line is read, it doesn't lie over any part of a crease that the designer marked.
