@@ -386,3 +386,33 @@ test "complete corrects a verdict that's no longer true, and only once" with sce
     }
   })
 }
+
+const one_gave_way = "creases: 1 mirrored direction gave way."
+
+test "a mirrored direction that gives way to the layers is reported" with scenarios {
+  design = "sheet 5 1\nM 2,0 2,1\n? 3,0 3,1\n"
+  told = can_stack.replace("creases:", one_gave_way)
+  with_tool(() => {
+    expect run_command("complete --mirror --layers -", input: design)
+      == CommandResult { ..stacked_with(design, "V 3,0 3,1 # gave way\n"), stderr: told }
+    expect run_command("faces --mirror --layers -", input: design).stderr == told
+    expect run_command("draw --mirror --layers -", input: design).stderr == told
+    expect run_command("complete --mirror -", input: design) == filled_in(design, "M 3,0 3,1\n")
+  })
+}
+
+test "mirrored directions that give way at a meeting are listed and counted" with scenarios {
+  one = "sheet 2 2\nV 1,0 1,2\nM 0,1 1,1\n? 1,1 2,1\n"
+  two = "sheet 4 3\nV 2,0 2,3\nM 0,1 2,1\n? 2,1 4,1\nV 0,2 2,2\n? 2,2 4,2\n"
+  with_tool(() => {
+    expect run_command("check --mirror -", input: one) == CommandResult {
+      stdout: run_command("check -", input: one).stdout
+        .replace("Every meeting", "Gave way: V 1,1 2,1\nEvery meeting"),
+    }
+
+    expect run_command("complete --mirror -", input: two) == CommandResult {
+      ..filled_in(two, "V 2,1 4,1 # gave way\nM 2,2 4,2 # gave way\n"),
+      stderr: all_pass.replace("creases:", "creases: 2 mirrored directions gave way."),
+    }
+  })
+}
