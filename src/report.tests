@@ -1,6 +1,7 @@
 import random
 import ./analysis
 import ./mesh
+import ./mirror
 import ./piling
 import ./samples
 import ./search
@@ -174,4 +175,56 @@ test "the last verdict comment says what this run found, and none is added witho
   }
 
   expect corrections.size == 4
+}
+
+// Spells each piece that ended up without the direction that the mirror asks for.
+fn turned_over_in(found: Analysis) -> List<Text> {
+  var pieces = List<Text>()
+  asked = mirror.directions(found.mesh)
+  for id, crease in found.mesh.creases {
+    if asked.has(id) and found.directions[id] != asked.get(id) {
+      (from, to) = (found.mesh.vertices[crease.from].at, found.mesh.vertices[crease.to].at)
+      pieces.push("{found.directions[id]?.letter else "?"} {from} {to}")
+    }
+  }
+
+  pieces
+}
+
+test "a piece gets its mirrored direction, or every command says that it gave way" {
+  set_time_limit(120s)
+  var rng = random.new(11), endings = Set<Text>()
+  for _ in 0..3000 {
+    design = samples.small_design(edit rng).text()
+    max_steps: Int? = [none, some(10), some(search.max_steps)][rng.below(3)]
+    found = analysis.analyze(design, max_steps, true)
+    pieces = turned_over_in(found)
+    ending = "{verdict(found)} {on_layers(found, " ")}"
+    expect summary(found) == match pieces.size {
+      0 => ending
+      1 => "1 mirrored direction gave way. {ending}"
+      else => "{pieces.size} mirrored directions gave way. {ending}"
+    }
+
+    listed = pieces.map(piece => "Gave way: {piece}\n").join("")
+    expect check(found).contains("\n{listed}{verdict(found)}\n")
+    expect check(found).count("Gave way") == pieces.size
+
+    printed = completed(design, found)
+    if found.layers is some(:collision(_) | :gave_up) {
+      expect found.directions == analysis.analyze(design, none, true).directions
+      expect printed == design
+    } else {
+      expect printed.lines()
+          .filter_map(line => line.strip_suffix(" # gave way").map(piece => copy piece))
+        == pieces
+    }
+
+    if not pieces.is_empty() { endings.add(ending) }
+  }
+
+  expect endings.any(ending => ending.starts_with("Trouble"))
+  expect [caveat, stacked, collision, gave_up].all(
+    words => endings.any(ending => ending.contains("tests. {words}"))
+  )
 }
