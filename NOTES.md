@@ -1,11 +1,7 @@
 # Notes
 
 ## Open questions about the spec
-- **What if a mirrored direction can't fold?** On `sheet 2 2` with `V 1,0 1,2`, `M 0,1 1,1` and
-  `? 1,1 2,1`, the mirror asks for a mountain, and only a valley passes. The ticket has no exception,
-  but rules 5 and 8 outrank it, so that piece gets the valley. The same goes for a mirrored direction
-  that would make the layers collide. Nothing says that it gave way, since the ticket keeps today's
-  verdicts. Should something?
+None.
 
 ## Rules that must always hold
 1. A fold direction that I supplied is never changed.
@@ -22,6 +18,7 @@
    presented as either answer.
 9. `--mirror` never adds a crease, or changes where a face lands.
 10. The last verdict comment in a file that `complete` prints says what that run found.
+11. With `--mirror`, a piece either gets its mirrored direction, or I'm told that it gave way.
 
 ## Other rules that a user would notice
 - A diagonal is at 45°, and any other slope is refused.
@@ -75,5 +72,7 @@ With `--mirror`:
   and the mirrored directions that do stay. Where one of several has to give way, it's the same one
   on every run. Another choice may keep more of them.
 - A piece is mirrored even if it ends at a troublesome point.
+- A piece whose image has both directions has no mirrored one, so it isn't said to give way.
+- The count of those that gave way has commas from 1,000 on, as the count of troublesome points does.
 - If the work runs out before the layers are settled, the search gives up. It doesn't drop mirrored
   directions to get an answer.

@@ -91,8 +91,12 @@ works from either half to the other, and with or without `--layers`.
 - The other pieces are filled in as usual, and needn't match their images. Nor need your marks.
 - A mirrored direction counts as filled in, and not as supplied.
 - **A mirrored direction gives way if it can't fold:** if it would make a point fail, or with
-  `--layers`, make the layers collide. The others stay, and nothing is reported. This happens to a
-  straight crease that crosses a fold down the middle, since it has to change direction there.
+  `--layers`, make the layers collide. The others stay. This happens to a straight crease that
+  crosses a fold down the middle, since it has to change direction there.
+- **You're told of each one that gives way.** `check` lists it before the verdict, with the direction
+  that it got, as in `Gave way: V 3,0 3,1`, and `complete` ends its line with `# gave way`. The
+  summary of `complete`, `faces` and `draw` begins with the count. If `--layers` finds no order, these
+  go by the directions from the local tests. Giving way changes no exit code.
 
 So the option never makes a point fail, and never leads `--layers` to report a collision. Without
 `--layers`, the mirrored directions may collide where the usual ones wouldn't.
@@ -173,4 +177,6 @@ in the picture, the troublesome points and the blamed faces that they show, and 
 - On small random designs, mirrored directions all stay if they can fold together. One only gives
   way if it can't stay beside the rest, going by an exhaustive search for the local tests, and by
   the search's own answer for the layers.
+- What `check`, `complete` and the summary say gave way is just the pieces that didn't get their
+  mirrored directions.
 - The search finishes on designs of the sizes above, and stops at its limit.

@@ -15,6 +15,8 @@ pub data Analysis {
   mesh: Mesh,
   // This has an item for each of the mesh's creases, whether it was supplied or filled in.
   directions: List<Direction?>,
+  // The directions that `--mirror` asked for, whether or not the creases got them.
+  mirrored: Map<Size, Direction>,
   troubles: List<Trouble>,
   // Directions don't affect where the faces land, so this is only none if some angles are wrong.
   folded: Folded?,
@@ -80,11 +82,11 @@ pub fn analyze(design: Str, max_steps: Int? = none, should_mirror: Bool = false)
     none
   }
 
-  var found = Analysis { mesh: split, directions, troubles, folded, layers: none }
+  var found = Analysis { mesh: split, directions, mirrored, troubles, folded, layers: none }
   if max_steps is some(steps) and found.troubles.is_empty() {
     paper = found.folded else panic("wrong angles are trouble")
     model = Model.of(found.mesh, paper)
-    preferred = mirrored.map((id, direction) => layers.fact_for(paper, id, direction))
+    preferred = found.mirrored.map((id, direction) => layers.fact_for(paper, id, direction))
     verdict = search.settle(model, steps, preferred)
     if verdict is :stacked(stack) {
       prove every id in 0..model.marks.size { not model.has_fault(stack.order, :wrong_way(id)) }
@@ -118,6 +120,11 @@ fn directions_in(mesh: Mesh, folded: Folded, order: Order) -> List<Direction?> {
   }
 
   directions
+}
+
+// Whether the crease has another direction than the one that was mirrored onto it.
+pub fn Analysis.gave_way(self, crease: Size) -> Bool {
+  @mirrored.get(crease) is some(direction) and @directions[crease] != direction
 }
 
 // Returns where a meeting of creases lands.

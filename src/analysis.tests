@@ -54,7 +54,8 @@ test "mirroring changes no face or verdict, and does what marking twice does if 
     max_steps = if round % 2 == 0 { some(search.max_steps) } else { none }
     (plain, found) = (analyze(design, max_steps), analyze(design, max_steps, true))
     expect found.mesh.creases == plain.mesh.creases and found.folded == plain.folded
-    expect found.troubles == plain.troubles and report.summary(found) == report.summary(plain)
+    expect found.troubles == plain.troubles
+      and report.summary(found).ends_with(report.summary(plain))
 
     mirrored = mirror.directions(found.mesh)
     if mirrored.is_empty() {

@@ -332,11 +332,16 @@ test "mirrored flaps lie on the same side of the pile" with scenarios {
   })
 }
 
+fn with_one_giving_way(outcome: CommandResult) -> CommandResult {
+  stderr = outcome.stderr.replace("creases:", "creases: 1 mirrored direction gave way.")
+  CommandResult { ..outcome, stderr }
+}
+
 test "a mirrored direction that would cause trouble gives way, and the rest stay" with scenarios {
   design = "sheet 6 4\nV 3,0 3,4\nM 0,2 3,2\n? 3,2 6,2\nM 0,1 1,0\n? 5,0 6,1\n"
   with_tool(() => {
     expect run_command("complete --mirror -", input: design)
-      == filled_in(design, "V 3,2 6,2\nM 5,0 6,1\n")
+      == with_one_giving_way(filled_in(design, "V 3,2 6,2 # gave way\nM 5,0 6,1\n"))
   })
 }
 
@@ -346,7 +351,7 @@ test "a mirrored direction that would collide only gives way with --layers" with
     expect run_command("complete --mirror -", input: design)
       == filled_in(design, "M 8,0 9,1\nV 5,0 5,2\n")
     expect run_command("complete --mirror --layers -", input: design)
-      == stacked_with(design, "M 8,0 9,1\nM 5,0 5,2\n")
+      == with_one_giving_way(stacked_with(design, "M 8,0 9,1\nM 5,0 5,2 # gave way\n"))
   })
 }
 
@@ -387,16 +392,13 @@ test "complete corrects a verdict that's no longer true, and only once" with sce
   })
 }
 
-const one_gave_way = "creases: 1 mirrored direction gave way."
-
 test "a mirrored direction that gives way to the layers is reported" with scenarios {
   design = "sheet 5 1\nM 2,0 2,1\n? 3,0 3,1\n"
-  told = can_stack.replace("creases:", one_gave_way)
+  told = with_one_giving_way(stacked_with(design, "V 3,0 3,1 # gave way\n"))
   with_tool(() => {
-    expect run_command("complete --mirror --layers -", input: design)
-      == CommandResult { ..stacked_with(design, "V 3,0 3,1 # gave way\n"), stderr: told }
-    expect run_command("faces --mirror --layers -", input: design).stderr == told
-    expect run_command("draw --mirror --layers -", input: design).stderr == told
+    expect run_command("complete --mirror --layers -", input: design) == told
+    expect run_command("faces --mirror --layers -", input: design).stderr == told.stderr
+    expect run_command("draw --mirror --layers -", input: design).stderr == told.stderr
     expect run_command("complete --mirror -", input: design) == filled_in(design, "M 3,0 3,1\n")
   })
 }

@@ -51,6 +51,14 @@ pub fn check(analysis: Analysis) -> Text {
     text.add("{spaced(points)}: {explain(trouble)}\n")
   }
 
+  for id, direction in analysis.directions {
+    if analysis.gave_way(id) and direction is some(taken) {
+      crease = mesh.creases[id]
+      (from, to) = (mesh.vertices[crease.from].at, mesh.vertices[crease.to].at)
+      text.add("Gave way: {line_for(taken, from, to)}\n")
+    }
+  }
+
   text + "{verdict(analysis)}\n" + closing_lines(analysis)
 }
 
@@ -174,7 +182,7 @@ fn filled_in_lines(analysis: Analysis) -> Text {
 
     if crease.given is none and analysis.directions[id] is some(direction) {
       (from, to) = (mesh.vertices[crease.from].at, mesh.vertices[crease.to].at)
-      line = line_for(direction, from, to)
+      line = line_for(direction, from, to) + if analysis.gave_way(id) { " # gave way" } else { "" }
       proof notation.line_reads_back(added, line)
       prove fills_in(line, analysis, id)
       added.add("{line}\n")
@@ -221,7 +229,13 @@ pub fn summary(analysis: Analysis) -> Text {
   claim if analysis.layers is none | some(:gave_up) { result.ends_with(caveat) }
   claim result.ends_with(on_layers(analysis, " "))
 
-  "{verdict(analysis)} {on_layers(analysis, " ")}"
+  "{on_mirroring(analysis)}{verdict(analysis)} {on_layers(analysis, " ")}"
+}
+
+fn on_mirroring(analysis: Analysis) -> Text {
+  count = analysis.mirrored.count((id, _) => analysis.gave_way(id))
+  if count == 0 { return "" }
+  "{count.with_noun("mirrored direction", "mirrored directions")} gave way. "
 }
 
 pub fn verdict(analysis: Analysis) -> Text {
