@@ -176,7 +176,7 @@ fn Solver.solve(edit self) -> List<Trouble> {
 // The meetings have to be able to pass together. A preferred direction only gives way if it can't
 // stay beside those that do.
 fn Solver.solve_preferring(edit self, preferred: Map<Size, Direction>) {
-  for id, direction in preferred { _ = @pin(id, direction) }
+  for id, direction in preferred { @pin(id, direction) }
   if @satisfy_all() { return }
 
   // Without the pins, each meeting that's stuck turns over a short chain of creases.
@@ -186,7 +186,7 @@ fn Solver.solve_preferring(edit self, preferred: Map<Size, Direction>) {
   var turned_over = List<(Size, Direction)>()
   for id, direction in preferred {
     if @direction_of(id) == direction {
-      _ = @pin(id, direction)
+      @pin(id, direction)
     } else {
       turned_over.push((id, direction))
     }
@@ -194,11 +194,8 @@ fn Solver.solve_preferring(edit self, preferred: Map<Size, Direction>) {
 
   // A longer chain may spare some of them.
   for (id, direction) in turned_over {
-    loose = @pin(id, direction)
-    if @pairs.satisfy_by_turns(loose) { continue }
-
-    @unpin(id)
-    if not @pairs.satisfy_by_turns(loose) { panic("the meetings passed before the pin") }
+    (from, to) = @ports_of(id)
+    @pairs.pin_if_possible(from, to, direction is :mountain)
   }
 }
 
@@ -212,10 +209,10 @@ fn Solver.satisfy_all(edit self) -> Bool {
   are_satisfied
 }
 
-// Holds an unmarked crease to a direction, and returns the nodes that lost their mates.
-fn Solver.pin(edit self, id: Size, direction: Direction) -> List<NodeId> {
+// Holds an unmarked crease to a direction.
+fn Solver.pin(edit self, id: Size, direction: Direction) {
   (from, to) = @ports_of(id)
-  @pairs.pin(from, to, direction is :mountain)
+  _ = @pairs.pin(from, to, direction is :mountain)
 }
 
 fn Solver.unpin(edit self, id: Size) {

@@ -187,3 +187,45 @@ test "preferences change no trouble, and one only gives way if the model can't k
 
   expect all_kept > 40 and gave_way > 400
 }
+
+// Spells out the design with just these directions.
+fn marked_with(split: Mesh, side: Int, directions: [Direction?]) -> Text {
+  var design = "sheet {side} {side}\n"
+  for id, crease in split.creases {
+    (from, to) = (split.vertices[crease.from].at, split.vertices[crease.to].at)
+    design.add("{directions[id]?.letter else "?"} {from} {to}\n")
+  }
+
+  design
+}
+
+// Here one refusal often fences off a region that later ones rely on. Marks use no pins or regions.
+test "on a larger sheet, a preference only gives way if marking it would cause trouble" {
+  set_time_limit(120s)
+  var rng = random.new(12), gave_way = 0
+  for round in 0..100 {
+    split = mesh_of(samples.design_of(8, 8, samples.sound_lines(edit rng, 8, "?", 1 + round % 3)))
+    if not complete(split).troubles.is_empty() { continue }
+
+    var preferred = Map<Size, Direction>()
+    for id in 0..split.creases.size {
+      if rng.below(4) <= round % 4 { preferred[id] = Direction.all[rng.below(2)] }
+    }
+
+    done = complete(split, preferred)
+    kept = List.filled_by(split.creases.size, id => {
+      if preferred.get(id) == done.directions[id] { done.directions[id] } else { none }
+    })
+
+    for id, direction in preferred {
+      if kept[id] is not none { continue }
+
+      var with_it = copy kept
+      with_it[id] = direction
+      expect not complete(mesh_of(marked_with(split, 8, with_it))).troubles.is_empty()
+      gave_way += 1
+    }
+  }
+
+  expect gave_way > 1000
+}

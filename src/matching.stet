@@ -13,6 +13,8 @@ type Node {
   is_optional: Bool = false,
   // No search pairs two pinned nodes with each other, or parts them.
   is_pinned: Bool = false,
+  // No search leaves its region, since an edge between two regions can never be paired.
+  region: u32 = 0,
   label: Label = :unseen,
   // The next node toward the root, on a path that leaves this one by an unpaired edge.
   parent: NodeId? = none,
@@ -27,6 +29,7 @@ pub type Matching {
   nodes: List<Node>,
   outer: List<NodeId> = [],
   inner: List<NodeId> = [],
+  last_region: u32 = 0,
 }
 
 // The graph has to have each edge in both directions.
@@ -62,8 +65,41 @@ pub fn Matching.unpin(edit self, a: NodeId, b: NodeId) {
   @nodes[b].is_pinned = false
 }
 
-// Whether pairing these neighbors would undo a pin.
+// Pins two neighbors for good: as asked if every node can still be satisfied, and otherwise the
+// other way. All the nodes have to be satisfied, and from here on no earlier pin may be taken out.
+pub fn Matching.pin_if_possible(edit self, a: NodeId, b: NodeId, are_paired: Bool) {
+  if @nodes[a].region != @nodes[b].region { return }
+
+  loose = @pin(a, b, are_paired)
+  stuck = @satisfy_by_turns(loose) else return
+  @unpin(a, b)
+  if @satisfy_by_turns(loose) is not none { panic("the nodes were satisfied before the pin") }
+  _ = @pin(a, b, not are_paired)
+
+  // A stuck tree is just one mate short. If only one of the pin's ends can be that mate, then the
+  // tree's nodes and that end always pair up among themselves. Making them a region saves later
+  // pins from searching the same nodes again, which would take minutes on a large sheet.
+  tree = stuck.outer + stuck.inner
+  ends = [a, b].filter(end => {
+    not tree.has(end) and @graph.successors(end).any(neighbor => stuck.outer.has(neighbor))
+  })
+
+  if ends.size == 1 { @make_region(tree + ends) }
+}
+
+// Takes nodes that always have mates, and only among themselves.
+fn Matching.make_region(edit self, members: [NodeId]) {
+  @last_region += 1
+  for node in members {
+    @nodes[node].region = @last_region
+    @nodes[node].is_optional = false
+  }
+}
+
+// Whether pairing these neighbors would leave a region, or undo a pin.
 fn Matching.is_barred(self, node: NodeId, neighbor: NodeId) -> Bool {
+  if @nodes[node].region != @nodes[neighbor].region { return true }
+
   @nodes[neighbor].is_pinned
     and (@nodes[node].is_pinned or (@nodes[neighbor].mate is some(mate) and @nodes[mate].is_pinned))
 }
@@ -78,22 +114,25 @@ pub fn Matching.satisfy(edit self, root: NodeId) -> List<NodeId>? {
   to_blame
 }
 
-// Satisfies a few nodes, and returns false as soon as one is stuck. They take turns to search ever
-// farther, since one is often stuck close by while another could roam the whole graph.
-pub fn Matching.satisfy_by_turns(edit self, roots: [NodeId]) -> Bool {
+data Tree { outer: List<NodeId>, inner: List<NodeId> }
+
+// Satisfies a few nodes, or returns the tree of the first that's stuck. They take turns to search
+// ever farther, since one is often stuck close by while another could roam the whole graph.
+fn Matching.satisfy_by_turns(edit self, roots: [NodeId]) -> Tree? {
   var reach = 1
   while roots.any(root => @needs_mate(root)) {
     reach *= 4
     for root in roots {
       if not @needs_mate(root) { continue }
 
-      outcome = @search(root, reach)
+      is_stuck = @search(root, reach) is :stuck
+      stuck = if is_stuck { some(Tree { outer: @outer, inner: @inner }) } else { none }
       @clear_tree()
-      if outcome is :stuck { return false }
+      if is_stuck { return stuck }
     }
   }
 
-  true
+  none
 }
 
 fn Matching.needs_mate(self, node: NodeId) -> Bool {
@@ -103,8 +142,8 @@ fn Matching.needs_mate(self, node: NodeId) -> Bool {
 // Only the tree is cleared, so that a short search is cheap in a large graph.
 fn Matching.clear_tree(edit self) {
   for node in @outer + @inner {
-    Node { mate, is_optional, is_pinned, .. } = @nodes[node]
-    @nodes[node] = Node { mate, is_optional, is_pinned }
+    Node { mate, is_optional, is_pinned, region, .. } = @nodes[node]
+    @nodes[node] = Node { mate, is_optional, is_pinned, region }
   }
 
   @outer.clear()

@@ -61,7 +61,7 @@ test "a pin holds, and the other nodes are paired around it if they can be" (see
 
     are_paired = rng.below(2) == 0
     loose = matching.pin(u32(a), u32(b), are_paired)
-    is_satisfied = matching.satisfy_by_turns(loose)
+    is_satisfied = matching.satisfy_by_turns(loose) is none
     expect (matching.mate(u32(a)) == u32(b)) == are_paired
 
     // The model takes the edge away, and its two nodes too if they're paired.
