@@ -101,8 +101,11 @@ works from either half to the other, and with or without `--layers`.
 So the option never makes a point fail, and never leads `--layers` to report a collision. Without
 `--layers`, the mirrored directions may collide where the usual ones wouldn't.
 
-With `--mirror`, the 500 by 500 grid above takes up to about 15 s, if marks clash with their images
-all over the sheet. A search with `--layers` can be much harder, and may give up on a design that it
+With `--mirror`, a 256 by 256 waterbomb or Yoshimura tessellation takes about a second, even if
+thousands of directions give way. The slowest pattern of that size that was tried took 10 to 20 s,
+and so can a 500 by 500 grid.
+
+A search with `--layers` can be much harder, and may give up on a design that it
 settles at once without the option. That has happened with one half marked and only 82 faces.
 
 ## How sure it is
@@ -179,4 +182,5 @@ in the picture, the troublesome points and the blamed faces that they show, and 
   the search's own answer for the layers.
 - What `check`, `complete` and the summary say gave way is just the pieces that didn't get their
   mirrored directions.
+- `--mirror` takes seconds on those tessellations, marked in five ways.
 - The search finishes on designs of the sizes above, and stops at its limit.

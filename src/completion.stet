@@ -177,11 +177,11 @@ fn Solver.solve(edit self) -> List<Trouble> {
 // stay beside those that do.
 fn Solver.solve_preferring(edit self, preferred: Map<Size, Direction>) {
   for id, direction in preferred { @pin(id, direction) }
-  if @satisfy_all() { return }
+  if @pairs.satisfy_all() { return }
 
   // Without the pins, each meeting that's stuck turns over a short chain of creases.
   for id, _ in preferred { @unpin(id) }
-  if not @satisfy_all() { panic("the meetings can pass together") }
+  if not @pairs.satisfy_all() { panic("the meetings can pass together") }
 
   var turned_over = List<(Size, Direction)>()
   for id, direction in preferred {
@@ -197,16 +197,6 @@ fn Solver.solve_preferring(edit self, preferred: Map<Size, Direction>) {
     (from, to) = @ports_of(id)
     @pairs.pin_if_possible(from, to, direction is :mountain)
   }
-}
-
-// Satisfies all the nodes that it can, and returns whether that was all of them.
-fn Solver.satisfy_all(edit self) -> Bool {
-  var are_satisfied = true
-  for root in 0..@starts[@starts.size - 1] {
-    if @pairs.satisfy(u32(root)) is not none { are_satisfied = false }
-  }
-
-  are_satisfied
 }
 
 // Holds an unmarked crease to a direction.

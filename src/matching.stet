@@ -114,6 +114,24 @@ pub fn Matching.satisfy(edit self, root: NodeId) -> List<NodeId>? {
   to_blame
 }
 
+// Satisfies all the nodes that it can, and returns whether that was all of them.
+pub fn Matching.satisfy_all(edit self) -> Bool {
+  var stuck = List<NodeId>()
+  for root in 0..@nodes.size {
+    if not @needs_mate(u32(root)) { continue }
+
+    // No later path can pass through a stuck tree, so its labels stay, and turn searches away.
+    if @search(u32(root), @nodes.size) is :stuck {
+      stuck.append(replace(edit @outer, []) + replace(edit @inner, []))
+    }
+
+    @clear_tree()
+  }
+
+  @clear_labels(stuck)
+  stuck.is_empty()
+}
+
 data Tree { outer: List<NodeId>, inner: List<NodeId> }
 
 // Satisfies a few nodes, or returns the tree of the first that's stuck. They take turns to search
@@ -141,13 +159,16 @@ fn Matching.needs_mate(self, node: NodeId) -> Bool {
 
 // Only the tree is cleared, so that a short search is cheap in a large graph.
 fn Matching.clear_tree(edit self) {
-  for node in @outer + @inner {
+  @clear_labels(@outer + @inner)
+  @outer.clear()
+  @inner.clear()
+}
+
+fn Matching.clear_labels(edit self, labeled: [NodeId]) {
+  for node in labeled {
     Node { mate, is_optional, is_pinned, region, .. } = @nodes[node]
     @nodes[node] = Node { mate, is_optional, is_pinned, region }
   }
-
-  @outer.clear()
-  @inner.clear()
 }
 
 type Outcome = paired | stuck | unfinished

@@ -49,6 +49,21 @@ test "nodes are paired, or those that are blamed really can't be" (seed: u32) {
   }
 }
 
+test "satisfying all the nodes at once leaves as few as taking them one at a time" (seed: u32) {
+  var rng = random.new(seed)
+  for _ in 0..30 {
+    count = 2 + rng.below(30)
+    neighbors = random_neighbors(edit rng, count)
+    all = List.filled_by(count, node => u32(node))
+    var at_once = Matching(Graph.of_lists(neighbors)), in_turn = Matching(Graph.of_lists(neighbors))
+    for node in all { _ = in_turn.satisfy(node) }
+    left = all.count(node => in_turn.mate(node) is none)
+    expect at_once.satisfy_all() == (left == 0)
+    expect all.count(node => at_once.mate(node) is none) == left
+    expect at_once.nodes.all(node => node == Node { mate: node.mate })
+  }
+}
+
 test "a pin holds, and the other nodes are paired around it if they can be" (seed: u32) {
   var rng = random.new(seed)
   for _ in 0..30 {
