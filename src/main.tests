@@ -418,3 +418,15 @@ test "mirrored directions that give way at a meeting are listed and counted" wit
     }
   })
 }
+
+const half_marked: [u8] = embed "../designs/half-marked.txt"
+
+test "--mirror doesn't make --layers give up" with scenarios {
+  set_time_limit(120s)
+  with_tool(() => {
+    outcome = run_command("complete --layers --mirror -", input: half_marked)
+    expect outcome.exit_code == 0
+    expect outcome.stderr.ends_with(can_stack.replace("creases:", " directions gave way."))
+    expect run_command("check --layers -", input: outcome.stdout).exit_code == 0
+  })
+}
