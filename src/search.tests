@@ -75,3 +75,39 @@ test "three faces may overlap in a ring, unless they all cover one spot" {
     expect if near == 4 { verdict is :stacked(_) } else { verdict == :collision([0, 1, 2]) }
   }
 }
+
+fn random_preferences(edit rng: random.Rng, model: Model) -> List<Fact> {
+  model.folds.filter(_ => rng.below(3) > 0).map(fold => {
+    valley = Fact { lower: fold.front, upper: fold.back }
+    if rng.below(2) == 0 { valley } else { valley.reversed() }
+  })
+}
+
+// Takes a model that can be stacked, and returns the least work that it takes without preferences.
+fn least_steps(model: Model) -> Int {
+  var too_few = 0, enough = plenty
+  while enough - too_few > 1 {
+    steps = (too_few + enough) / 2
+    if settle(model, steps) is :stacked(_) { enough = steps } else { too_few = steps }
+  }
+
+  enough
+}
+
+test "whatever is preferred, the work that's enough for an order without it is still enough" {
+  set_time_limit(120s)
+  var rng = random.new(13), tried = 0
+  for _ in 0..150 {
+    model = model_of(samples.small_design(edit rng).text())
+    if settle(model, plenty) is not :stacked(_) { continue }
+
+    (preferred, least) = (random_preferences(edit rng, model), least_steps(model))
+    for steps in [least, least + rng.below(least), plenty] {
+      expect settle(model, steps, preferred) is :stacked(_)
+    }
+
+    tried += 1
+  }
+
+  expect tried > 50
+}
