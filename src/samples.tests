@@ -1,6 +1,7 @@
 // Designs for the tests of several modules.
 import random
 import ./grid { Point }
+import ./layers { Fact, Model }
 
 // The step of one half square toward each heading.
 pub const steps = [(1, 0), (1, 1), (0, 1), (-1, 1), (-1, 0), (-1, -1), (0, -1), (1, -1)]
@@ -143,6 +144,14 @@ pub fn small_design(edit rng: random.Rng) -> Drawn {
   marks = ["MV", "MV?", "MV????", "?"][rng.below(4)]
   sparseness = [2, 4, 8][rng.below(3)]
   cropped(width, height, sound_lines(edit rng, 6, marks, sparseness))
+}
+
+// Returns a direction for most of the model's folds.
+pub fn preferences(edit rng: random.Rng, model: Model) -> List<Fact> {
+  model.folds.filter(_ => rng.below(3) > 0).map(fold => {
+    valley = Fact { lower: fold.front, upper: fold.back }
+    if rng.below(2) == 0 { valley } else { valley.reversed() }
+  })
 }
 
 // A spot is a point that's measured in eighths of a square, so that it can lie between creases.

@@ -76,13 +76,6 @@ test "three faces may overlap in a ring, unless they all cover one spot" {
   }
 }
 
-fn random_preferences(edit rng: random.Rng, model: Model) -> List<Fact> {
-  model.folds.filter(_ => rng.below(3) > 0).map(fold => {
-    valley = Fact { lower: fold.front, upper: fold.back }
-    if rng.below(2) == 0 { valley } else { valley.reversed() }
-  })
-}
-
 // Takes a model that can be stacked, and returns the least work that it takes without preferences.
 fn least_steps(model: Model) -> Int {
   var too_few = 0, enough = plenty
@@ -101,7 +94,7 @@ test "whatever is preferred, the work that's enough for an order without it is s
     model = model_of(samples.small_design(edit rng).text())
     if settle(model, plenty) is not :stacked(_) { continue }
 
-    (preferred, least) = (random_preferences(edit rng, model), least_steps(model))
+    (preferred, least) = (samples.preferences(edit rng, model), least_steps(model))
     for steps in [least, least + rng.below(least), plenty] {
       expect settle(model, steps, preferred) is :stacked(_)
     }

@@ -28,7 +28,7 @@ data Watch { lemma: u32, blocker: Literal }
 // `level` counts the guesses that stood when the pair got its order, at `position` on the trail.
 data Pair { level: u32 = 0, position: u32 = 0, cause: Cause = :guess, is_seen: Bool = false }
 
-type Solver {
+pub type Solver {
   model: read Model,
   puzzle: read Puzzle,
   // These are guessed first, so one only gives way if those before it rule it out. The first
@@ -36,6 +36,9 @@ type Solver {
   preferred: List<Literal>,
   preferred_done: Size = 0,
   agenda: Agenda,
+  // What to guess for each pair. At first it puts the earlier face below, since such guesses agree
+  // with one another: they make pleats.
+  leanings: List<Literal>,
   pairs: List<Pair>,
   parities_of: List<List<u32>>,
   // These two have an item for each literal.
@@ -50,6 +53,7 @@ type Solver {
   lemmas: List<Lemma> = [],
   // A step whose opposite already held.
   conflict: Step? = none,
+  conflict_count: Int = 0,
   unpaid_steps: Int = 0,
 }
 
@@ -57,28 +61,11 @@ type Solver {
 // `preferred`, which is about faces of the group that overlap. A refutation never rests on that.
 pub fn solve(model: Model, group: [Face], edit budget: Budget, preferred: [Fact] = []) -> Answer {
   puzzle = Puzzle(model, group, edit budget)
-  budget.spend(20 * preferred.size)
-  var solver = Solver(model, puzzle, preferred), conflicts = 0
-  for id, parity in puzzle.parities {
-    if parity.literals is [wrong_way] { solver.assert(opposite(wrong_way), :parity(u32(id))) }
-  }
-
-  loop {
-    budget.spend(replace(edit solver.unpaid_steps, 0))
-    if solver.conflict.take() is some(conflict) {
-      if solver.guesses.is_empty() { return :refutation(solver.refutation(conflict)) }
-      solver.learn(conflict)
-      conflicts += 1
-      if conflicts % conflicts_per_restart == 0 { solver.restart() }
-    } else if solver.followed < solver.trail.size {
-      solver.follow_next()
-    } else if not solver.guess() {
-      return :order(solver.order())
-    }
-  }
+  var solver = Solver(model, puzzle, preferred)
+  solver.solve(edit budget)
 }
 
-fn Solver.new(model: Model, puzzle: Puzzle, preferred: [Fact]) -> Solver {
+pub fn Solver.new(model: Model, puzzle: Puzzle, preferred: [Fact] = []) -> Solver {
   count = puzzle.pairs.size
   var parities_of = List.filled(count, List<u32>())
   for id, parity in puzzle.parities {
@@ -90,6 +77,7 @@ fn Solver.new(model: Model, puzzle: Puzzle, preferred: [Fact]) -> Solver {
     puzzle,
     preferred: preferred.map(fact => puzzle.literal(fact.lower, fact.upper)),
     agenda: Agenda(count),
+    leanings: List.filled_by(count, pair => Literal(2 * pair)),
     pairs: List.filled(count, Pair {}),
     parities_of,
     holds: List.filled(2 * count, false),
@@ -97,6 +85,64 @@ fn Solver.new(model: Model, puzzle: Puzzle, preferred: [Fact]) -> Solver {
     above: Matrix(model.shapes.size),
     below: Matrix(model.shapes.size),
   }
+}
+
+pub fn Solver.solve(edit self, edit budget: Budget) -> Answer {
+  budget.spend(20 * @preferred.size)
+  for id, parity in @puzzle.parities {
+    if parity.literals is [wrong_way] { @assert(opposite(wrong_way), :parity(u32(id))) }
+  }
+
+  loop {
+    if @advance(edit budget) is some(answer) { return answer }
+  }
+}
+
+// Takes a solver that has just found an order. Those of `wanted` that the order has will hold in
+// every later one. The next search guesses the others first, and then leans toward that order.
+pub fn Solver.keep(edit self, wanted: [Fact]) {
+  literals = wanted.map(fact => @puzzle.literal(fact.lower, fact.upper))
+  kept = literals.filter(literal => @holds[literal])
+  missing = literals.filter(literal => not @holds[literal])
+  for literal in @trail + missing { @leanings[literal / 2] = literal }
+  @unpaid_steps += @trail.size + 50 * wanted.size
+  @agenda.promote(missing.map(literal => literal / 2))
+  @undo_to(0)
+  for literal in kept { @assert(literal, :guess) }
+}
+
+// Returns an order that has this fact and all that were kept, if there's one. After each order,
+// `keep` has to be called before this.
+pub fn Solver.order_with(edit self, fact: Fact, edit budget: Budget) -> Order? {
+  literal = @puzzle.literal(fact.lower, fact.upper)
+  @preferred = [literal]
+  @preferred_done = 0
+
+  // It's the first guess, so its opposite only holds if that needs no guess.
+  while not @holds[opposite(literal)] {
+    answer = @advance(edit budget) else continue
+    :order(order) = answer else panic("the last order has all that was kept")
+    return order
+  }
+
+  none
+}
+
+// Learns from a conflict, follows a literal or makes a guess, unless the search is over.
+fn Solver.advance(edit self, edit budget: Budget) -> Answer? {
+  budget.spend(replace(edit @unpaid_steps, 0))
+  if @conflict.take() is some(conflict) {
+    if @guesses.is_empty() { return :refutation(@refutation(conflict)) }
+    @learn(conflict)
+    @conflict_count += 1
+    if @conflict_count % conflicts_per_restart == 0 { @restart() }
+  } else if @followed < @trail.size {
+    @follow_next()
+  } else if not @guess() {
+    return :order(@order())
+  }
+
+  none
 }
 
 fn Solver.order(self) -> Order {
@@ -110,7 +156,7 @@ fn Solver.order(self) -> Order {
 
 // Returns false if every pair has its order.
 fn Solver.guess(edit self) -> Bool {
-  literal = @next_preferred() else @next_pleat() else return false
+  literal = @next_preferred() else @next_leaning() else return false
   @guesses.push(@trail.size)
   @assert(literal, :guess)
   true
@@ -126,12 +172,11 @@ fn Solver.next_preferred(edit self) -> Literal? {
   none
 }
 
-// Always puts the earlier face below, since such guesses agree with one another: they make pleats.
-fn Solver.next_pleat(edit self) -> Literal? {
+fn Solver.next_leaning(edit self) -> Literal? {
   open_end = @agenda.open_end
   pair = try @agenda.next(pair => not @holds[2 * pair] and not @holds[2 * pair + 1])
   @unpaid_steps += open_end - @agenda.open_end
-  2 * pair
+  @leanings[pair]
 }
 
 fn Solver.assert(edit self, literal: Literal, cause: Cause) {

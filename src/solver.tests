@@ -70,11 +70,7 @@ test "preferences change no answer, and one only gives way if the layers can't k
   for _ in 0..300 {
     found = analysis.analyze(samples.small_design(edit rng).text())
     model = Model.of(found.mesh, found.folded else panic("the angles are sound"))
-    preferred = model.folds.filter(_ => rng.below(3) > 0).map(fold => {
-      valley = Fact { lower: fold.front, upper: fold.back }
-      if rng.below(2) == 0 { valley } else { valley.reversed() }
-    })
-
+    preferred = samples.preferences(edit rng, model)
     var budget = Budget { steps: 1_000_000_000 }
     match solve(model, model.faces(), edit budget, preferred) {
       :order(order) => {
@@ -95,4 +91,37 @@ test "preferences change no answer, and one only gives way if the layers can't k
   }
 
   expect kept_count > 200 and gave_way > 200 and collisions > 20
+}
+
+test "an order with one more fact is found just when marking it and the kept ones would stack" {
+  set_time_limit(120s)
+  var rng = random.new(14), improved = 0, refused = 0
+  for _ in 0..500 {
+    found = analysis.analyze(samples.small_design(edit rng).text())
+    model = Model.of(found.mesh, found.folded else panic("the angles are sound"))
+    wanted = samples.preferences(edit rng, model)
+    var budget = Budget { steps: 1_000_000_000 }
+    puzzle = Puzzle(model, model.faces(), edit budget)
+    var solver = Solver(model, puzzle)
+    :order(first) = solver.solve(edit budget) else continue
+    var order = first
+    solver.keep(wanted)
+    for fact in wanted {
+      if order.has(fact) { continue }
+
+      kept = wanted.filter(each => order.has(each))
+      with_it = Model { ..model, marks: model.marks + kept + [fact] }
+      if solver.order_with(fact, edit budget) is some(better) {
+        expect with_it.is_stacked_by(better, edit budget)
+        order = better
+        solver.keep(wanted)
+        improved += 1
+      } else {
+        expect solve(with_it, model.faces(), edit budget) is :refutation(_)
+        refused += 1
+      }
+    }
+  }
+
+  expect improved > 100 and refused > 200
 }
