@@ -1,7 +1,12 @@
 # Notes
 
 ## Open questions about the spec
-None.
+- **May `--mirror` go a tenth over the limit on work?** Some large half-marked designs, such as a 27
+  by 27 map, are stacked at once with the mirrored directions tried first, while `--layers` alone
+  gives up on them. To keep that, they get a head start of a tenth of the limit. It can't be taken
+  from the search without them, which has to find all that `--layers` alone does. So if the head
+  start fails, and that search needs over nine tenths of the limit, the total is up to 6.6 billion
+  steps. Dropping the head start would make the limit exact, and those designs would give up.
 
 ## Rules that must always hold
 1. A fold direction that I supplied is never changed.
@@ -19,6 +24,7 @@ None.
 9. `--mirror` never adds a crease, or changes where a face lands.
 10. The last verdict comment in a file that `complete` prints says what that run found.
 11. With `--mirror`, a piece either gets its mirrored direction, or I'm told that it gave way.
+12. Wherever `--layers` alone finds an order, it finds one with `--mirror` too.
 
 ## Other rules that a user would notice
 - A diagonal is at 45°, and any other slope is refused.
@@ -69,10 +75,10 @@ With `--mirror`:
 - A mirrored direction is filled in, and not supplied. So the troublesome points are the same as
   without the option, and only my own marks can be to blame for a collision.
 - A mirrored direction only gives way if no choice for the other pieces lets it stay, beside my marks
-  and the mirrored directions that do stay. Where one of several has to give way, it's the same one
-  on every run. Another choice may keep more of them.
+  and the mirrored directions that do stay, or if I'm told that the work ran out. Where one of several
+  has to give way, it's the same one on every run. Another choice may keep more of them.
 - A piece is mirrored even if it ends at a troublesome point.
 - A piece whose image has both directions has no mirrored one, so it isn't said to give way.
 - The count of those that gave way has commas from 1,000 on, as the count of troublesome points does.
-- If the work runs out before the layers are settled, the search gives up. It doesn't drop mirrored
-  directions to get an answer.
+- A mirrored direction is settled once an order that has it has passed its check. If the search gives
+  up with no order, that's all that I'm told of the work.

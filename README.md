@@ -105,8 +105,15 @@ With `--mirror`, a 256 by 256 waterbomb or Yoshimura tessellation takes about a 
 thousands of directions give way. The slowest pattern of that size that was tried took 10 to 20 s,
 and so can a 500 by 500 grid.
 
-A search with `--layers` can be much harder, and may give up on a design that it
-settles at once without the option. That has happened with one half marked and only 82 faces.
+**Wherever `--layers` alone finds an order, it finds one with `--mirror` too.** The mirrored directions
+are first tried together, for up to a tenth of the limit on work, which usually settles them. If it
+doesn't, the search finds an order without them, and then adds them one at a time, with what's left
+of the 6 billion steps. The search without them always gets the whole limit, so a run in which it
+needs nearly all of that can go over by the first tenth.
+
+**If the work runs out while they're being added,** you get an order that keeps those that were
+settled. The rest may give way, and the list or the count is then followed by `The work ran out, so
+more might have stayed.` That's the only time that one gives way without need.
 
 ## How sure it is
 The proofs cover runs that give a verdict. That a valid design is accepted, and never stops at one
@@ -180,6 +187,8 @@ in the picture, the troublesome points and the blamed faces that they show, and 
 - On small random designs, mirrored directions all stay if they can fold together. One only gives
   way if it can't stay beside the rest, going by an exhaustive search for the local tests, and by
   the search's own answer for the layers.
+- On those designs, the least work that's enough for `--layers` alone is enough with `--mirror`. More
+  work loses no settled direction, and one only gives way without need if the work is said to run out.
 - What `check`, `complete` and the summary say gave way is just the pieces that didn't get their
   mirrored directions.
 - `--mirror` takes seconds on those tessellations, marked in five ways.

@@ -14,6 +14,8 @@ pub const stacked = "The layers can be stacked without colliding."
 pub const collision = "No order of the layers avoids a collision."
 pub const gave_up = "The search for an order of the layers gave up."
 
+const ran_out = "The work ran out, so more might have stayed."
+
 pub const no_folded_position = "The faces have no folded position until the angles are mended."
 
 // A verdict comment is a line that begins with one of these.
@@ -59,6 +61,7 @@ pub fn check(analysis: Analysis) -> Text {
     }
   }
 
+  if was_cut_short(analysis) { text.add("{ran_out}\n") }
   text + "{verdict(analysis)}\n" + closing_lines(analysis)
 }
 
@@ -235,7 +238,12 @@ pub fn summary(analysis: Analysis) -> Text {
 fn on_mirroring(analysis: Analysis) -> Text {
   count = analysis.mirrored.count((id, _) => analysis.gave_way(id))
   if count == 0 { return "" }
-  "{count.with_noun("mirrored direction", "mirrored directions")} gave way. "
+  told = "{count.with_noun("mirrored direction", "mirrored directions")} gave way. "
+  if was_cut_short(analysis) { "{told}{ran_out} " } else { told }
+}
+
+fn was_cut_short(analysis: Analysis) -> Bool {
+  analysis.layers is some(:stacked(stack)) and stack.is_cut_short
 }
 
 pub fn verdict(analysis: Analysis) -> Text {

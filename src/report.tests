@@ -228,3 +228,27 @@ test "a piece gets its mirrored direction, or every command says that it gave wa
     words => endings.any(ending => ending.contains("tests. {words}"))
   )
 }
+
+test "if the work runs out on a mirrored direction, that follows the list and the count" {
+  design = "sheet 4 1\nV 1,0 1,1\n? 3,0 3,1\n"
+  sentence = "The work ran out, so more might have stayed."
+  passes = "Every meeting passes the local tests."
+  var summaries = List<Text>()
+  for steps in 0..100_000 by 100 {
+    found = analysis.analyze(design, steps, true)
+    summaries.push(summary(found))
+    if summary(found).contains(sentence) {
+      expect check(found).ends_with("\n\nGave way: M 3,0 3,1\n{sentence}\n{passes}\n{stacked}\n")
+      expect completed(design, found) == "{design}\n# Filled in. {stacked}\nM 3,0 3,1 # gave way\n"
+    } else {
+      expect not check(found).contains(sentence)
+    }
+  }
+
+  summaries.dedup()
+  expect summaries == [
+    "{passes} {gave_up} {caveat}",
+    "1 mirrored direction gave way. {sentence} {passes} {stacked}",
+    "{passes} {stacked}",
+  ]
+}

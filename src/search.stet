@@ -1,15 +1,17 @@
 // Settles whether the layers can be stacked. The solver only proposes, and the checks decide.
 import ./cells { Cell, Face }
 import ./layers { Fact, Model, Order }
+import ./puzzle { Puzzle }
 import ./refutation { Lemma }
-import ./solver
+import ./solver { Solver }
 import ./work { Budget }
 
 // README.md gives this limit, and how long it takes to reach.
 pub const max_steps = 6_000_000_000
 
-// Each cell's faces are a pile, from the bottom up.
-pub data Stack { order: Order, cells: List<Cell> }
+// Each cell's faces are a pile, from the bottom up. `is_cut_short` means that the work ran out on a
+// preferred fact that the order lacks.
+pub data Stack { order: Order, cells: List<Cell>, is_cut_short: Bool = false }
 
 pub type Verdict =
   | stacked(Stack)
@@ -25,27 +27,90 @@ pub spec fn Verdict.is_right(self, model: Model) -> Bool {
   }
 }
 
-// The order keeps what it can of `preferred`, which is never to blame for a collision.
+// The order keeps what it can of `preferred`, which is never to blame for a collision, and never
+// takes work from the search for a first order.
 pub fn settle(model: Model, steps: Int, preferred: [Fact] = []) -> Verdict {
   claim result.is_right(model)
 
-  var budget = Budget { steps }
-  search(model, preferred, edit budget) catch _ { :gave_up }
+  search(model, steps, preferred) catch _ { :gave_up }
 }
 
-fn search(model: Model, preferred: [Fact], edit budget: Budget) -> Verdict {
+fn search(model: Model, steps: Int, preferred: [Fact]) -> Verdict {
   claim if succeeds { result.is_right(model) }
 
-  match solver.solve(model, model.faces(), edit budget, preferred) {
+  var budget = Budget { steps }
+  puzzle = Puzzle(model, model.faces(), edit budget)
+
+  // Preferences that fold together often lead straight to an order where the plain search is lost.
+  // But others make it far harder, so they only get a head start.
+  var head_start = Budget { steps: steps / 10 }
+  if not preferred.is_empty() {
+    early = stack_preferring(model, puzzle, preferred, edit head_start) catch _ { none }
+    if early is some(stack) { return :stacked(stack) }
+  }
+
+  var plain = Solver(model, puzzle)
+  match plain.solve(edit budget) {
     :order(order) => {
-      if not model.is_stacked_by(order, edit budget) { panic("the order that was found fails") }
-      :stacked(Stack { order, cells: piled_cells(model, order, edit budget) })
+      var stack = stack_of(model, order, edit budget)
+      budget.steps -= steps / 10 - head_start.steps
+      improve(edit stack, model, edit plain, preferred, edit budget) catch _ {
+        stack.is_cut_short = true
+      }
+
+      :stacked(stack)
     }
     :refutation(lemmas) => {
       group = blamed_by(model, lemmas, edit budget)
       :collision(narrowed(model, group, edit budget))
     }
   }
+}
+
+fn stack_preferring(
+  model: Model,
+  puzzle: Puzzle,
+  preferred: [Fact],
+  edit budget: Budget,
+) -> Stack? {
+  claim if succeeds and result is some(stack) { model.is_faultless(stack.order) }
+
+  var guided = Solver(model, puzzle, preferred)
+  :order(order) = guided.solve(edit budget) else return none
+  stack_of(model, order, edit budget)
+}
+
+// Takes the solver that found the stack's order, and adds each preferred fact that can stay beside
+// those that the order has. If the work runs out, the stack so far is still sound.
+fn improve(
+  edit stack: Stack,
+  model: Model,
+  edit finder: Solver,
+  preferred: [Fact],
+  edit budget: Budget,
+) {
+  proved require model.is_faultless(stack.order)
+  claim model.is_faultless(stack.order)
+
+  if preferred.is_empty() { return }
+
+  finder.keep(preferred)
+  for fact in preferred {
+    invariant model.is_faultless(stack.order)
+
+    if stack.order.has(fact) { continue }
+
+    order = finder.order_with(fact, edit budget) else continue
+    stack = stack_of(model, order, edit budget)
+    finder.keep(preferred)
+  }
+}
+
+fn stack_of(model: Model, order: Order, edit budget: Budget) -> Stack {
+  claim if succeeds { model.is_faultless(result.order) }
+
+  if not model.is_stacked_by(order, edit budget) { panic("the order that was found fails") }
+  Stack { order, cells: piled_cells(model, order, edit budget) }
 }
 
 fn piled_cells(model: Model, order: Order, edit budget: Budget) -> List<Cell> {

@@ -104,3 +104,61 @@ test "whatever is preferred, the work that's enough for an order without it is s
 
   expect tried > 50
 }
+
+test "more work only keeps more, and a preference only gives way without need if it runs out" {
+  set_time_limit(120s)
+  var rng = random.new(15), cut_short = 0, improved = 0, settled = 0
+  for _ in 0..150 {
+    model = model_of(samples.small_design(edit rng).text())
+    :stacked(plain) = settle(model, plenty) else continue
+    (preferred, least) = (samples.preferences(edit rng, model), least_steps(model))
+    var kept = preferred.filter(fact => plain.order.has(fact))
+
+    // None of these is enough for the head start, which may keep other facts.
+    for tenths in 10..25 {
+      :stacked(stack) = settle(model, least * tenths / 10, preferred) else panic("it's enough")
+      lost = preferred.filter(fact => not stack.order.has(fact))
+      expect not kept.any(fact => lost.has(fact))
+      if kept.size + lost.size < preferred.size { improved += 1 }
+      kept = preferred.filter(fact => stack.order.has(fact))
+      if stack.is_cut_short {
+        expect not lost.is_empty()
+        cut_short += 1
+        continue
+      }
+
+      for fact in lost {
+        with_it = Model { ..model, marks: model.marks + kept + [fact] }
+        expect settle(with_it, plenty) is :collision(_)
+        settled += 1
+      }
+
+      break
+    }
+  }
+
+  expect cut_short > 100 and improved > 20 and settled > 50
+}
+
+test "preferences that fold together still lead to an order where the plain search gives up" {
+  set_time_limit(120s)
+  var design = "sheet 12 12\n", seed = 2
+  for i in 1..12 {
+    design.add("? {i},0 {i},12\n? 0,{i} 12,{i}\n")
+    for ends in ["{i},0 {i},1", "{i},11 {i},12", "0,{i} 1,{i}", "11,{i} 12,{i}"] {
+      seed = (seed * 75 + 74) % 65537
+      design.add("{["V", "M"][seed % 2]} {ends}\n")
+    }
+  }
+
+  model = model_of(design)
+  :stacked(known) = settle(model, max_steps) else panic("it takes a long search")
+  preferred = model.folds.map(fold => {
+    valley = Fact { lower: fold.front, upper: fold.back }
+    if known.order.has(valley) { valley } else { valley.reversed() }
+  })
+
+  expect settle(model, 100_000_000) is :gave_up
+  expect settle(model, 100_000_000, preferred) is :stacked(stack)
+    and preferred.all(fact => stack.order.has(fact))
+}

@@ -1,6 +1,6 @@
 #!/bin/sh
-# Runs the built program, $PROGRAM, with --mirror on large tessellations whose mirrored directions
-# often can't all stay. It starts in an empty folder.
+# Runs the built program, $PROGRAM, with --mirror on large designs whose mirrored directions often
+# can't all stay. It starts in an empty folder.
 set -eu
 
 n=256
@@ -58,3 +58,16 @@ for pattern in yoshimura turned_yoshimura waterbomb waterbomb_by_squares; do
   mirror_where '(a <= n / 2 && b <= n / 2) || a == n || b == n'
   mirror_where 'a <= n / 2 && b <= n / 2 && (seed = (seed * 75 + 74) % 65537) % 2'
 done
+
+# Checking one order of these 24,000 faces takes most of the work, so the mirrored directions can't
+# be settled. There's still an order, and the summary says why they gave way.
+awk -v w=48005 'BEGIN {
+  print "sheet", w, 1
+  for (x = 3; x < 24000; x += 4) {
+    printf "V %d,0 %d,1\nM %d,0 %d,1\n", x, x, x + 1, x + 1
+    printf "? %d,0 %d,1\n? %d,0 %d,1\n", w - x, w - x, w - x - 1, w - x - 1
+  }
+}' > long
+"$PROGRAM" complete --layers --mirror long > out 2> err
+grep -q '^creases: 12,000 mirrored directions gave way. The work ran out, .* can be stacked' err
+[ "$(grep -c ' # gave way$' out)" -eq 12000 ]
