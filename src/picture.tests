@@ -170,3 +170,33 @@ test "each face of a small design has its own number inside it" (seed: u32) {
     }
   }
 }
+
+// A crease as a viewer gets it. A solid one has no dashes.
+data DrawnCrease { length: F64, dashes: List<F64> }
+
+fn floats_in(text: Str) -> List<F64> {
+  text.replace(",", " ").words().map(word => word.to_float() else panic("it's a number"))
+}
+
+fn creases_in(picture: Str) -> List<DrawnCrease> {
+  group = parts_of(picture, `<g stroke-width="`, "</g>")[0]
+  parts_of(group, "<polyline points='", "/>").map(crease => {
+    [x1, y1, x2, y2] = floats_in(crease.cut('\'').0) else panic("a crease has two ends")
+    DrawnCrease {
+      length: ((x2 - x1).powi(2) + (y2 - y1).powi(2)).sqrt(),
+      dashes: floats_in(parts_of(crease, "stroke-dasharray='", "'").join(" ")),
+    }
+  })
+}
+
+// There's a whole gap, with a dash on each side of it.
+fn DrawnCrease.has_gap(self) -> Bool {
+  @dashes is [dash, gap] and dash > 0.0 and gap > 0.0 and dash + gap < @length
+}
+
+test "on a fine grid, a filled-in crease doesn't look supplied" {
+  found = analysis.analyze("sheet 80 1\nM 1,0 1,1\n? 79,0 79,1\n", none, each(false, true))
+  expect creases_in(svg(found)) is [supplied, filled_in]
+    and supplied.dashes.is_empty()
+    and filled_in.has_gap()
+}
