@@ -200,3 +200,38 @@ test "on a fine grid, a filled-in crease doesn't look supplied" {
     and supplied.dashes.is_empty()
     and filled_in.has_gap()
 }
+
+test "on a sheet of any size, just the filled-in pieces show gaps" {
+  set_time_limit(120s)
+  var rng = random.new(16), short_count = 0, shortest = panel_side
+  for _ in 0..2000 {
+    side = 4 + rng.below(1 << (1 + rng.below(18)))
+    (dx, dy) = (2 * rng.below(side - 3), 2 * rng.below(side - 3))
+    lines = samples.sound_lines(edit rng, 4, "MV??????", 4).map(line => {
+      samples.Written { ..line, from: Point { x: line.from.x + dx, y: line.from.y + dy } }
+    })
+
+    found = analysis.analyze(samples.design_of(side, side, lines))
+    picture = svg(found)
+    width = floats_in(parts_of(picture, `<g stroke-width="`, `"`)[0])[0]
+    drawn = creases_in(picture)
+    expect drawn.size == found.mesh.creases.size
+    for id, crease in drawn {
+      if found.mesh.creases[id].given is not none or found.directions[id] is none {
+        expect crease.dashes.is_empty()
+      } else if crease.length > 0.0 {
+        expect crease.has_gap()
+        if crease.length < 6.0 { short_count += 1 }
+        shortest = min(shortest, crease.length)
+
+        // A crease that meets this one at 45° hides a stretch of it. The middle of the gap has to
+        // be clear of that, unless the piece is about as short as the thinnest line is wide.
+        middle = crease.dashes[0] + crease.dashes[1] / 2.0
+        hidden = width / F64(2).sqrt()
+        expect crease.length < 0.45 or hidden < middle < crease.length - hidden
+      }
+    }
+  }
+
+  expect short_count > 1000 and shortest < 0.011
+}
