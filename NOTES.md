@@ -46,6 +46,11 @@
 - The face that starts the sheet's top edge is held still, and folded positions are relative to it.
 - Wrong directions don't affect where faces land, so such a design still has a silhouette.
 - The terminal's drawing fills a pixel if paper covers any part of it.
+- The picture dashes a filled-in piece. One under 15 pixels long gets shorter dashes, with a gap in
+  its middle. Ends are placed to a hundredth of a pixel, so a shorter piece may not be drawn.
+- All the creases are drawn thinner, down to 0.3 pixels, so as not to cover the gap in a short piece
+  that they meet. They can still cover it if the piece is under half a pixel, and so can a crease
+  that runs closer beside it than a line's width.
 - A side of the sheet is at most 1,000,000,000 squares, which keeps the arithmetic exact.
 - `complete`, `faces` and `draw` print their verdict on standard error.
 - A verdict comment has to start its line, or follow the file's byte order mark. Its words are

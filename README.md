@@ -177,7 +177,8 @@ in the picture, the troublesome points and the blamed faces that they show, and 
 - The faces tile the sheet, and there's a folded position whenever every route agrees.
 - What `faces` lists, the terminal's drawing, and the marks in both drawings agree on random designs
   with a slow model that folds the sheet a quarter of a square at a time.
-- The picture shows each crease that you marked in its color. Its shapes only match examples.
+- The picture shows each crease that you marked in its color, and solid. Each filled-in piece that's
+  long enough to be drawn has a gap, on a sheet of any size. Its shapes only match examples.
 - The two checks on layers take as given each face's folded shape, which faces lie across a fold,
   and which folds land on each other. Those, and the piles that `faces` lists, agree on small random
   designs with a slow model that stacks the sheet a quarter of a square at a time.

@@ -16,6 +16,8 @@ const panel_top = 64.0
 const sheet_panel_left = 40.0
 const folded_panel_left = 580.0
 const smallest_ruled_square = 8.0
+const thinnest_line = 0.3
+const longest_dash = 6.0
 const digit_width = 7
 const digit_height = 10
 
@@ -48,6 +50,15 @@ fn View.nearest_pixel(self, point: Point) -> Point {
 fn View.points(self, points: [Point]) -> Text {
   points.map(point => "{@x(point)},{@y(point)}").join(" ")
 }
+
+// Measures a line between its ends as they're written, which is to a hundredth of a pixel.
+fn View.drawn_length(self, from: Point, to: Point) -> F64 {
+  across = as_written(@across(to)) - as_written(@across(from))
+  down = as_written(@down(to)) - as_written(@down(from))
+  (across * across + down * down).sqrt()
+}
+
+fn as_written(length: F64) -> F64 { pixels(length).to_float() else panic("it's a number") }
 
 fn pixels(length: F64) -> Text { length.to_fixed(2).without_trailing_zeros() }
 
@@ -95,15 +106,23 @@ fn draw_sheet(analysis: Analysis) -> Html {
     }
   }
 
-  var creases = List<Html>()
+  // Lines get thinner as a design gets busier, so that they don't run together.
+  var line_width = 60.0 / F64(mesh.creases.size + 1).sqrt(), creases = List<Html>()
   for id, crease in mesh.creases {
-    ends = view.points([mesh.vertices[crease.from].at, mesh.vertices[crease.to].at])
+    (from, to) = (mesh.vertices[crease.from].at, mesh.vertices[crease.to].at)
     direction = analysis.directions[id]
-    creases.push(draw_crease(ends, direction, crease.given is none and direction is not none))
+    var dash: F64? = none
+    if crease.given is none and direction is not none {
+      // A short piece is two dashes and a gap, which the creases at its ends mustn't cover.
+      length = view.drawn_length(from, to)
+      dash = min(0.4 * length, longest_dash)
+      if length > thinnest_line { line_width = min(line_width, length / 2.0) }
+    }
+
+    creases.push(draw_crease(view.points([from, to]), direction, dash))
   }
 
-  // Lines get thinner as a design gets busier, so that they don't run together.
-  line_width = (60.0 / F64(mesh.creases.size + 1).sqrt()).clamp(0.3, 2.5)
+  line_width = line_width.clamp(thinnest_line, 2.5)
   size = "{in_squares(sheet.width)} by {in_squares(sheet.height)}"
   """
     <text x="280" y="40" text-anchor="middle" font-size="18">Sheet, {size}</text>
@@ -146,12 +165,11 @@ fn draw_rule(view: View, from: Point, to: Point) -> Html {
   "<polyline points='{view.points([from, to])}'/>\n"
 }
 
-fn draw_crease(ends: Str, direction: Direction?, is_filled_in: Bool) -> Html {
-  if is_filled_in {
-    "<polyline points='{ends}' stroke='{color_of(direction)}' stroke-dasharray='6 3'/>\n"
-  } else {
-    "<polyline points='{ends}' stroke='{color_of(direction)}'/>\n"
-  }
+// A gap is half as long as a dash.
+fn draw_crease(ends: Str, direction: Direction?, dash: F64? = none) -> Html {
+  length = dash else return "<polyline points='{ends}' stroke='{color_of(direction)}'/>\n"
+  dashes = [length, length / 2.0].map(each => each.to_fixed(3).without_trailing_zeros()).join(" ")
+  "<polyline points='{ends}' stroke='{color_of(direction)}' stroke-dasharray='{dashes}'/>\n"
 }
 
 fn draw_folded(analysis: Analysis, folded: Folded) -> Html {
@@ -227,11 +245,11 @@ fn draw_mark(x: Str, y: Str, title: Str) -> Html {
 fn draw_legend() -> Html {
   """
     <g stroke-width="2.5">
-    {draw_crease("40,580 70,580", :mountain, false)}<text x="78" y="585">mountain</text>
-    {draw_crease("170,580 200,580", :valley, false)}<text x="208" y="585">valley</text>
-    {draw_crease("280,576 313,576", :mountain, true)}
-    {draw_crease("280,584 313,584", :valley, true)}<text x="321" y="585">filled in</text>
-    {draw_crease("400,580 430,580", none, false)}<text x="438" y="585">left unmarked</text>
+    {draw_crease("40,580 70,580", :mountain)}<text x="78" y="585">mountain</text>
+    {draw_crease("170,580 200,580", :valley)}<text x="208" y="585">valley</text>
+    {draw_crease("280,576 313,576", :mountain, longest_dash)}
+    {draw_crease("280,584 313,584", :valley, longest_dash)}<text x="321" y="585">filled in</text>
+    {draw_crease("400,580 430,580", none)}<text x="438" y="585">left unmarked</text>
     </g>
     {draw_mark("570", "580", "trouble")}<text x="586" y="585">troublesome point</text>
     """
