@@ -148,7 +148,10 @@ in the picture, the troublesome points and the blamed faces that they show, and 
   never to blame for a collision.
 - `--mirror` adds no crease, moves no face, and changes no troublesome point.
 - For an unmarked piece, `--mirror` asks for the direction that you marked on its image, and for none
-  if you marked both or neither. That the piece then gets that direction is only tested.
+  if you marked both or neither. If `complete` adds the other direction, its line ends with
+  `# gave way`. That this only happens where it has to is only tested, and so are `check`'s list and
+  the count.
+- Wherever `--layers` alone finds an order, it finds one with `--mirror` too.
 
 **Checked on every run**
 - After filling in, every meeting that isn't trouble has all its directions, and passes the wedge
@@ -188,8 +191,8 @@ in the picture, the troublesome points and the blamed faces that they show, and 
 - On small random designs, mirrored directions all stay if they can fold together. One only gives
   way if it can't stay beside the rest, going by an exhaustive search for the local tests, and by
   the search's own answer for the layers.
-- On those designs, the least work that's enough for `--layers` alone is enough with `--mirror`. More
-  work loses no settled direction, and one only gives way without need if the work is said to run out.
+- While mirrored directions are added one at a time, more work loses none that was settled, and one
+  only gives way without need if the work is said to have run out.
 - What `check`, `complete` and the summary say gave way is just the pieces that didn't get their
   mirrored directions.
 - `--mirror` takes seconds on those tessellations, marked in five ways.

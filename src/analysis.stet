@@ -62,6 +62,15 @@ pub fn analyze(design: Str, max_steps: Int? = none, should_mirror: Bool = false)
     (result.layers is not none) == (max_steps is not none and result.troubles.is_empty())
   }
 
+  // What gave way is judged by all that the mirror asks for.
+  claim if succeeds {
+    if should_mirror {
+      result.mirrored == mirror.directions(result.mesh)
+    } else {
+      result.mirrored.is_empty()
+    }
+  }
+
   // The verdict is about this design, and the directions are those that its order gives.
   claim if succeeds and result.layers is some(verdict) {
     result.folded is some(folded)
@@ -106,6 +115,14 @@ pub proof fn mirroring_only_changes_directions(design: Str, max_steps: Int?) {
     mirrored.mesh == plain.mesh
       and mirrored.folded == plain.folded
       and mirrored.troubles == plain.troubles
+  }
+}
+
+// Wherever the layers are stacked without mirroring, they're stacked with it.
+pub proof fn mirroring_loses_no_order(design: Str, max_steps: Int) {
+  claim if analyze(design, max_steps, false) returns plain
+      and analyze(design, max_steps, true) returns mirrored {
+    if plain.layers is some(:stacked(_)) { mirrored.layers is some(:stacked(_)) }
   }
 }
 

@@ -59,6 +59,10 @@ pub proof fn words_read_back(a: [u8], b: [u8], c: [u8]) {
   claim words_in(a + " " + b + " " + c) == [a, b, c]
 }
 
+pub proof fn comment_adds_no_word(line: [u8], comment: [u8]) {
+  claim words_in(line + " #" + comment) == words_in(line)
+}
+
 pub proof fn line_reads_back(before: [u8], line: [u8]) {
   require before.size == 0 or before.ends_with("\n"), every byte in line { byte >= ' ' }
   claim (before + line + "\n").line_list() == before.line_list() + [line]

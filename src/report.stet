@@ -94,13 +94,17 @@ fn count_creases(analysis: Analysis) -> Text {
   "{total} ({supplied} supplied, {total - supplied - left} filled in, {left} left unmarked)"
 }
 
-// The line gives this crease the direction that was filled in, where the designer marked none.
+// The line gives this crease the direction that was filled in, where the designer marked none. If
+// the mirror asked for the other direction, the line says so.
 spec fn fills_in(line: [u8], analysis: Analysis, id: Int) -> Bool {
   crease = analysis.mesh.creases.get(id) else return false
   span = analysis.mesh.span_of(crease)
   crease.given is none
     and analysis.directions.get(id) is some(some(direction))
     and spells_crease(words_in(line), direction, crease.line, span.start, span.end)
+    and if analysis.mirrored.get(id) is some(asked) and asked != direction {
+      line.ends_with(" # gave way")
+    }
 }
 
 // There's a line for each direction that was filled in, and no other line says anything.
@@ -185,7 +189,12 @@ fn filled_in_lines(analysis: Analysis) -> Text {
 
     if crease.given is none and analysis.directions[id] is some(direction) {
       (from, to) = (mesh.vertices[crease.from].at, mesh.vertices[crease.to].at)
-      line = line_for(direction, from, to) + if analysis.gave_way(id) { " # gave way" } else { "" }
+      var line = line_for(direction, from, to)
+      if analysis.gave_way(id) {
+        proof notation.comment_adds_no_word(line, " gave way")
+        line.add(" # gave way")
+      }
+
       proof notation.line_reads_back(added, line)
       prove fills_in(line, analysis, id)
       added.add("{line}\n")
