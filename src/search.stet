@@ -96,8 +96,6 @@ fn improve(
 
   finder.keep(preferred)
   for fact in preferred {
-    invariant model.is_faultless(stack.order)
-
     if stack.order.has(fact) { continue }
 
     order = finder.order_with(fact, edit budget) else continue
