@@ -109,7 +109,7 @@ and so can a 500 by 500 grid.
 are first tried together, for up to a tenth of the limit on work, which usually settles them. If it
 doesn't, the search finds an order without them, and then adds them one at a time, with what's left
 of the 6 billion steps. The search without them always gets the whole limit, so a run in which it
-needs nearly all of that can go over by the first tenth.
+needs nearly all of that can go over by the first tenth. If neither finds an order, it gives up.
 
 **If the work runs out while they're being added,** you get an order that keeps those that were
 settled. The rest may give way, and the list or the count is then followed by `The work ran out, so

@@ -57,14 +57,15 @@ pub type Solver {
   unpaid_steps: Int = 0,
 }
 
-// The group is in order, and the other faces are cut away. The order keeps what it can of
-// `preferred`, which is about faces of the group that overlap. A refutation never rests on that.
-pub fn solve(model: Model, group: [Face], edit budget: Budget, preferred: [Fact] = []) -> Answer {
+// The group is in order, and the other faces are cut away.
+pub fn solve(model: Model, group: [Face], edit budget: Budget) -> Answer {
   puzzle = Puzzle(model, group, edit budget)
-  var solver = Solver(model, puzzle, preferred)
+  var solver = Solver(model, puzzle)
   solver.solve(edit budget)
 }
 
+// The order keeps what it can of `preferred`, which is about the puzzle's pairs. A refutation never
+// rests on that.
 pub fn Solver.new(model: Model, puzzle: Puzzle, preferred: [Fact] = []) -> Solver {
   count = puzzle.pairs.size
   var parities_of = List.filled(count, List<u32>())

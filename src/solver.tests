@@ -72,7 +72,9 @@ test "preferences change no answer, and one only gives way if the layers can't k
     model = Model.of(found.mesh, found.folded else panic("the angles are sound"))
     preferred = samples.preferences(edit rng, model)
     var budget = Budget { steps: 1_000_000_000 }
-    match solve(model, model.faces(), edit budget, preferred) {
+    puzzle = Puzzle(model, model.faces(), edit budget)
+    var solver = Solver(model, puzzle, preferred)
+    match solver.solve(edit budget) {
       :order(order) => {
         expect model.is_stacked_by(order, edit budget)
         kept = preferred.filter(fact => order.has(fact))
