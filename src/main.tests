@@ -430,3 +430,97 @@ test "--mirror doesn't make --layers give up" with scenarios {
     expect run_command("check --layers -", input: outcome.stdout).exit_code == 0
   })
 }
+
+test "a crease at another slope, or a mark over its opposite, is refused" with scenarios {
+  sloped = "sheet 4 4\nM 0,0 4,4\nV 0,1 4,3\n"
+  marked_both_ways = "sheet 4 4\nV 0,2 3,2\n# the other way\nM 2,2 4,2\n"
+  with_tool(() => {
+    expect run_command("check -", input: sloped)
+      == refusal("line 3: a crease must run straight or at 45 degrees")
+    expect run_command("complete --layers --mirror -", input: marked_both_ways)
+      == refusal("the mountain on line 4 overlaps the valley on line 2")
+  })
+}
+
+test "with wrong angles, check has no faces or silhouette" with scenarios {
+  design = "sheet 4 4\nM 2,0 2,2\nV 2,2 4,4\nV 0,3 1,3\n"
+  with_tool(() => {
+    expect run_command("check -", input: design) == CommandResult {
+      exit_code: 1,
+      stdout: """
+        Sheet     4 by 4
+        Creases   3 (3 supplied, 0 filled in, 0 left unmarked)
+        Meetings  2
+
+        2,2: alternate wedges add up to 225° and 135°, but each set must make 180°
+        1,3: a crease stops in the middle of the paper
+        Trouble at 2 points. The faces have no folded position until the angles are mended.
+        Passing the local tests doesn't prove that the layers can't collide.
+
+        """,
+    }
+  })
+}
+
+test "points that only fail together are marked on the silhouette" with scenarios {
+  design = "sheet 3 2\nV 1,0 1,2\nV 2,0 2,2\nV 0,1 1,1\n? 1,1 2,1\nM 2,1 3,1\n"
+  with_tool(() => {
+    expect run_command("check -", input: design) == CommandResult {
+      exit_code: 1,
+      stdout: """
+        Sheet     3 by 2
+        Creases   7 (6 supplied, 0 filled in, 1 left unmarked)
+        Meetings  2
+        Faces     6
+        Folded    1 by 1
+
+        {"  {"█".repeat(32)}\n".repeat(15)}  X{"█".repeat(30)}X
+
+        1,1 2,1: each can fold flat, but no directions for the unmarked creases suit them all
+        Trouble at 2 points.
+        Passing the local tests doesn't prove that the layers can't collide.
+
+        """,
+    }
+  })
+}
+
+test "standard input may have CR LF, a small letter and a comment" with scenarios {
+  design = "sheet 1 1\r\nM 0,0 1,1\r\nm 1,0 0.5,0.5 # half\r\n? 0.5,0.5 0,1\r\n"
+  with_tool(() => {
+    expect run_command("faces -", input: design) == CommandResult {
+      stdout: """
+        front 0,0 1,0 0.5,0.5 -> 0,0 1,0 0.5,0.5
+        back  0,0 0.5,0.5 0,1 -> 0,0 0.5,0.5 1,0
+        back  1,0 1,1 0.5,0.5 -> 1,0 0,0 0.5,0.5
+        front 0.5,0.5 1,1 0,1 -> 0.5,0.5 0,0 1,0
+
+        """,
+      stderr: all_pass,
+    }
+  })
+}
+
+const one_fails = "creases: Trouble at 1 point. {report.caveat}\n"
+
+test "complete fills in the meeting next to a troublesome point" with scenarios {
+  design = "sheet 4 2\nM 1,0 1,2\nM 0,1 2,1\n? 2,1 4,1\n? 3,0 3,2\n"
+  stdout = filled_in(design, "M 2,1 3,1\nV 3,1 4,1\nV 3,0 3,1\nV 3,1 3,2\n").stdout
+  with_tool(() => {
+    expect run_command("complete -", input: design)
+      == CommandResult { exit_code: 1, stdout, stderr: one_fails }
+  })
+}
+
+const silhouette_svg: [u8] = embed "../test/pictures/silhouette.svg"
+const from_above_svg: [u8] = embed "../test/pictures/from-above.svg"
+
+test "both kinds of picture match their examples to the byte" with scenarios {
+  troubled = "sheet 4 2\nM 1,0 1,2\nM 0,1 4,1\n? 3,0 3,1\nM 3,1 3,2\n"
+  with_tool(() => {
+    expect run_command("draw -", input: troubled)
+      == CommandResult { exit_code: 1, stdout: silhouette_svg.utf8_lossy(), stderr: one_fails }
+    expect run_command("draw --layers -", input: "sheet 5 1\nV 2,0 2,1\n? 3,0 3,1\n")
+      == CommandResult { stdout: from_above_svg.utf8_lossy(), stderr: can_stack }
+  })
+}

@@ -64,3 +64,7 @@ test "the mesh has just the steps that were written, with their marks" (seed: u3
 
   expect walked == marks.size
 }
+
+test "a straight crease is split where a line of the file ends along it" {
+  expect pieces_of("sheet 4 4\nM 2,0 2,3\nM 2,1 2,4") == ["M 2,0 2,1", "M 2,1 2,3", "M 2,3 2,4"]
+}
