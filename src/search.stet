@@ -3,7 +3,7 @@ import ./cells { Cell, Face }
 import ./layers { Fact, Model, Order }
 import ./puzzle { Puzzle }
 import ./refutation { Lemma }
-import ./solver { Solver }
+import ./solver { Improver, Solution }
 import ./work { Budget }
 
 // README.md gives this limit, and how long it takes to reach.
@@ -49,12 +49,11 @@ fn search(model: Model, steps: Int, preferred: [Fact]) -> Verdict {
     if early is some(stack) { return :stacked(stack) }
   }
 
-  var plain = Solver(model, puzzle)
-  match plain.solve(edit budget) {
-    :order(order) => {
-      var stack = stack_of(model, order, edit budget)
+  match solver.solve(model, puzzle, edit budget) {
+    :solved(solution) => {
+      var stack = stack_of(model, solution.order, edit budget)
       budget.steps -= steps / 10 - head_start.steps
-      improve(edit stack, model, edit plain, preferred, edit budget) catch _ {
+      improve(edit stack, model, solution, preferred, edit budget) catch _ {
         stack.is_cut_short = true
       }
 
@@ -75,17 +74,16 @@ fn stack_preferring(
 ) -> Stack? {
   claim if succeeds and result is some(stack) { model.is_faultless(stack.order) }
 
-  var guided = Solver(model, puzzle, preferred)
-  :order(order) = guided.solve(edit budget) else return none
-  stack_of(model, order, edit budget)
+  :solved(solution) = solver.solve(model, puzzle, edit budget, preferred) else return none
+  stack_of(model, solution.order, edit budget)
 }
 
-// Takes the solver that found the stack's order, and adds each preferred fact that can stay beside
+// Takes the solution that has the stack's order, and adds each preferred fact that can stay beside
 // those that the order has. If the work runs out, the stack so far is still sound.
 fn improve(
   edit stack: Stack,
   model: Model,
-  edit finder: Solver,
+  take solution: Solution,
   preferred: [Fact],
   edit budget: Budget,
 ) {
@@ -94,13 +92,12 @@ fn improve(
 
   if preferred.is_empty() { return }
 
-  finder.keep(preferred)
+  var improver = Improver(solution, preferred)
   for fact in preferred {
     if stack.order.has(fact) { continue }
 
-    order = finder.order_with(fact, edit budget) else continue
+    order = improver.order_with(fact, edit budget) else continue
     stack = stack_of(model, order, edit budget)
-    finder.keep(preferred)
   }
 }
 
@@ -162,7 +159,8 @@ fn narrowed(model: Model, take group: List<Face>, edit budget: Budget) -> List<F
 fn blame_within(model: Model, group: [Face], edit budget: Budget) -> List<Face>? {
   claim if succeeds and result is some(blamed) { model.must_collide(Set.of(blamed)) }
 
-  :refutation(lemmas) = solver.solve(model, group, edit budget) else return none
+  puzzle = Puzzle(model, group, edit budget)
+  :refutation(lemmas) = solver.solve(model, puzzle, edit budget) else return none
   blamed_by(model, lemmas, edit budget)
 }
 

@@ -9,12 +9,16 @@ import ./refutation { Deduction, Reason }
 import ./shape { share_area }
 import ./work { Budget }
 
-pub type Answer = order(Order) | refutation(List<refutation.Lemma>)
+pub type Answer = solved(Solution) | refutation(List<refutation.Lemma>)
+
+// An order, and the solver as it was on finding it, which an Improver can go on from.
+pub type Solution { pub readonly order: Order, solver: Solver }
 
 const conflicts_per_restart = 1000
 
-// Why a literal holds. `ring` has a face that lies between the literal's two.
-type Cause = guess | ring(Face) | parity(u32) | lemma(u32)
+// Why a literal holds. A guess may be taken back, but what an Improver has kept never is. `ring`
+// has a face that lies between the literal's two.
+type Cause = guess | kept | ring(Face) | parity(u32) | lemma(u32)
 
 data Step { literal: Literal, cause: Cause }
 
@@ -28,12 +32,10 @@ data Watch { lemma: u32, blocker: Literal }
 // `level` counts the guesses that stood when the pair got its order, at `position` on the trail.
 data Pair { level: u32 = 0, position: u32 = 0, cause: Cause = :guess, is_seen: Bool = false }
 
-pub type Solver {
+type Solver {
   model: read Model,
   puzzle: read Puzzle,
-  // These are guessed first, so one only gives way if those before it rule it out. The first
-  // `preferred_done` of them have an order.
-  preferred: List<Literal>,
+  // How many of the current search's preferences have been passed, and so have an order.
   preferred_done: Size = 0,
   agenda: Agenda,
   // What to guess for each pair. At first it puts the earlier face below, since such guesses agree
@@ -57,16 +59,58 @@ pub type Solver {
   unpaid_steps: Int = 0,
 }
 
-// The group is in order, and the other faces are cut away.
-pub fn solve(model: Model, group: [Face], edit budget: Budget) -> Answer {
-  puzzle = Puzzle(model, group, edit budget)
+// Searches for an order of the puzzle's faces. `preferred` is guessed first, so one of those facts
+// only gives way if those before it rule it out. A refutation never rests on them.
+pub fn solve(model: Model, puzzle: Puzzle, edit budget: Budget, preferred: [Fact] = []) -> Answer {
   var solver = Solver(model, puzzle)
-  solver.solve(edit budget)
+  literals = solver.literals_of(preferred)
+  budget.spend(20 * preferred.size)
+  for id, parity in puzzle.parities {
+    if parity.literals is [wrong_way] { solver.assert(opposite(wrong_way), :parity(u32(id))) }
+  }
+
+  loop {
+    match solver.advance(literals, edit budget) {
+      :searching => {}
+      :ordered => return :solved(Solution { order: solver.order(), solver })
+      :contradicted(conflict) => return :refutation(solver.refutation(conflict))
+    }
+  }
 }
 
-// The order keeps what it can of `preferred`, which is about the puzzle's pairs. A refutation never
-// rests on that.
-pub fn Solver.new(model: Model, puzzle: Puzzle, preferred: [Fact] = []) -> Solver {
+// Goes from an order to others that have more of the wanted facts. Once an order has had one of
+// those, it's kept in every later order.
+pub type Improver { solver: Solver, wanted: List<Literal> }
+
+pub fn Improver.new(take solution: Solution, wanted: [Fact]) -> Improver {
+  var solver = take solution.solver
+  literals = solver.literals_of(wanted)
+  solver.keep(literals)
+  Improver { solver, wanted: literals }
+}
+
+// Returns an order that has this fact and all that were kept, if there's one.
+pub fn Improver.order_with(edit self, fact: Fact, edit budget: Budget) -> Order? {
+  literal = @solver.puzzle.literal(fact.lower, fact.upper)
+  @solver.preferred_done = 0
+
+  // It's the first guess, so its opposite only holds if that needs no guess.
+  while not @solver.holds[opposite(literal)] {
+    match @solver.advance([literal], edit budget) {
+      :searching => {}
+      :ordered => {
+        order = @solver.order()
+        @solver.keep(@wanted)
+        return order
+      }
+      :contradicted(_) => panic("the last order has all that was kept")
+    }
+  }
+
+  none
+}
+
+fn Solver.new(model: Model, puzzle: Puzzle) -> Solver {
   count = puzzle.pairs.size
   var parities_of = List.filled(count, List<u32>())
   for id, parity in puzzle.parities {
@@ -76,7 +120,6 @@ pub fn Solver.new(model: Model, puzzle: Puzzle, preferred: [Fact] = []) -> Solve
   Solver {
     model,
     puzzle,
-    preferred: preferred.map(fact => puzzle.literal(fact.lower, fact.upper)),
     agenda: Agenda(count),
     leanings: List.filled_by(count, pair => Literal(2 * pair)),
     pairs: List.filled(count, Pair {}),
@@ -88,62 +131,40 @@ pub fn Solver.new(model: Model, puzzle: Puzzle, preferred: [Fact] = []) -> Solve
   }
 }
 
-pub fn Solver.solve(edit self, edit budget: Budget) -> Answer {
-  budget.spend(20 * @preferred.size)
-  for id, parity in @puzzle.parities {
-    if parity.literals is [wrong_way] { @assert(opposite(wrong_way), :parity(u32(id))) }
-  }
-
-  loop {
-    if @advance(edit budget) is some(answer) { return answer }
-  }
+fn Solver.literals_of(self, facts: [Fact]) -> List<Literal> {
+  facts.map(fact => @puzzle.literal(fact.lower, fact.upper))
 }
 
-// Takes a solver that has just found an order. Those of `wanted` that the order has will hold in
-// every later one. The next search guesses the others first, and then leans toward that order.
-pub fn Solver.keep(edit self, wanted: [Fact]) {
-  literals = wanted.map(fact => @puzzle.literal(fact.lower, fact.upper))
-  kept = literals.filter(literal => @holds[literal])
-  missing = literals.filter(literal => not @holds[literal])
+// Takes back the guesses of a finished order, but keeps those of `wanted` that it has. The next
+// search guesses the others first, and then leans toward that order.
+fn Solver.keep(edit self, wanted: [Literal]) {
+  kept = wanted.filter(literal => @holds[literal])
+  missing = wanted.filter(literal => not @holds[literal])
   for literal in @trail + missing { @leanings[literal / 2] = literal }
   @unpaid_steps += @trail.size + 50 * wanted.size
   @agenda.promote(missing.map(literal => literal / 2))
   @undo_to(0)
-  for literal in kept { @assert(literal, :guess) }
+  for literal in kept { @assert(literal, :kept) }
 }
 
-// Returns an order that has this fact and all that were kept, if there's one. After each order,
-// `keep` has to be called before this.
-pub fn Solver.order_with(edit self, fact: Fact, edit budget: Budget) -> Order? {
-  literal = @puzzle.literal(fact.lower, fact.upper)
-  @preferred = [literal]
-  @preferred_done = 0
-
-  // It's the first guess, so its opposite only holds if that needs no guess.
-  while not @holds[opposite(literal)] {
-    answer = @advance(edit budget) else continue
-    :order(order) = answer else panic("the last order has all that was kept")
-    return order
-  }
-
-  none
-}
+// A search ends when every pair has its order, or at a conflict that needed no guess.
+type Progress = searching | ordered | contradicted(Step)
 
 // Learns from a conflict, follows a literal or makes a guess, unless the search is over.
-fn Solver.advance(edit self, edit budget: Budget) -> Answer? {
+fn Solver.advance(edit self, preferred: [Literal], edit budget: Budget) -> Progress {
   budget.spend(replace(edit @unpaid_steps, 0))
   if @conflict.take() is some(conflict) {
-    if @guesses.is_empty() { return :refutation(@refutation(conflict)) }
+    if @guesses.is_empty() { return :contradicted(conflict) }
     @learn(conflict)
     @conflict_count += 1
     if @conflict_count % conflicts_per_restart == 0 { @restart() }
   } else if @followed < @trail.size {
     @follow_next()
-  } else if not @guess() {
-    return :order(@order())
+  } else if not @guess(preferred) {
+    return :ordered
   }
 
-  none
+  :searching
 }
 
 fn Solver.order(self) -> Order {
@@ -156,15 +177,15 @@ fn Solver.order(self) -> Order {
 }
 
 // Returns false if every pair has its order.
-fn Solver.guess(edit self) -> Bool {
-  literal = @next_preferred() else @next_leaning() else return false
+fn Solver.guess(edit self, preferred: [Literal]) -> Bool {
+  literal = @next_preferred(preferred) else @next_leaning() else return false
   @guesses.push(@trail.size)
   @assert(literal, :guess)
   true
 }
 
-fn Solver.next_preferred(edit self) -> Literal? {
-  while @preferred.get(@preferred_done) is some(literal) {
+fn Solver.next_preferred(edit self, preferred: [Literal]) -> Literal? {
+  while preferred.get(@preferred_done) is some(literal) {
     @preferred_done += 1
     @unpaid_steps += 1
     if not @holds[literal] and not @holds[opposite(literal)] { return literal }
@@ -310,7 +331,7 @@ fn Solver.stays_on(edit self, lemma: u32, literal: Literal) -> Bool {
 fn Solver.premises(self, step: Step) -> List<Literal> {
   own_pair = step.literal / 2
   match step.cause {
-    :guess => []
+    :guess | :kept => []
     :ring(middle) => {
       Fact { lower, upper } = @puzzle.fact(step.literal)
       [@puzzle.literal(lower, middle), @puzzle.literal(middle, upper)]
@@ -424,6 +445,7 @@ fn Solver.deduction(self, step: Step, needed: [u32]) -> Deduction {
   fact = @puzzle.fact(step.literal)
   reason: Reason = match step.cause {
     :guess => panic("a guess is never traced back")
+    :kept => panic("an Improver gives no refutation")
     :ring(middle) => :fault(:ring(fact.lower, middle, fact.upper))
     :parity(id) => :fault(@puzzle.parities[id].fault)
     :lemma(id) => :lemma(needed.partition_point(each => each < id))

@@ -3,6 +3,11 @@ import ./analysis
 import ./piling { Paper }
 import ./samples
 
+fn is_refuted(model: Model, edit budget: Budget) -> Bool {
+  puzzle = Puzzle(model, model.faces(), edit budget)
+  solve(model, puzzle, edit budget) is :refutation(_)
+}
+
 test "a group is stacked just when the model can stack it" {
   set_time_limit(120s)
   var rng = random.new(4), stacked = 0, collisions = 0
@@ -16,10 +21,11 @@ test "a group is stacked just when the model can stack it" {
     group = model.faces().filter(_ => round % 2 == 0 or rng.below(5) > 0)
     paper = Paper(drawn, folded.faces.map(face => face.outline))
     var budget = Budget { steps: 100_000_000 }
-    answer = solve(model, group, edit budget)
-    expect (answer is :order(_)) == paper.can_stack(group.map(face => Int(face)))
+    puzzle = Puzzle(model, group, edit budget)
+    answer = solve(model, puzzle, edit budget)
+    expect (answer is :solved(_)) == paper.can_stack(group.map(face => Int(face)))
     match answer {
-      :order(order) => {
+      :solved(Solution { order, .. }) => {
         expect group != model.faces() or model.is_stacked_by(order, edit budget)
         stacked += 1
       }
@@ -49,8 +55,9 @@ test "each answer for a partly marked map passes its check" {
     found = analysis.analyze(design)
     model = Model.of(found.mesh, found.folded else panic("the angles are sound"))
     var budget = Budget { steps: 1_000_000_000 }
-    match solve(model, model.faces(), edit budget) {
-      :order(order) => {
+    puzzle = Puzzle(model, model.faces(), edit budget)
+    match solve(model, puzzle, edit budget) {
+      :solved(Solution { order, .. }) => {
         expect model.is_stacked_by(order, edit budget)
         stacked += 1
       }
@@ -73,15 +80,14 @@ test "preferences change no answer, and one only gives way if the layers can't k
     preferred = samples.preferences(edit rng, model)
     var budget = Budget { steps: 1_000_000_000 }
     puzzle = Puzzle(model, model.faces(), edit budget)
-    var solver = Solver(model, puzzle, preferred)
-    match solver.solve(edit budget) {
-      :order(order) => {
+    match solve(model, puzzle, edit budget, preferred) {
+      :solved(Solution { order, .. }) => {
         expect model.is_stacked_by(order, edit budget)
         kept = preferred.filter(fact => order.has(fact))
         kept_count += kept.size
         for fact in preferred.filter(fact => not order.has(fact)) {
           with_it = Model { ..model, marks: model.marks + kept + [fact] }
-          expect solve(with_it, model.faces(), edit budget) is :refutation(_)
+          expect is_refuted(with_it, edit budget)
           gave_way += 1
         }
       }
@@ -104,22 +110,19 @@ test "an order with one more fact is found just when marking it and the kept one
     wanted = samples.preferences(edit rng, model)
     var budget = Budget { steps: 1_000_000_000 }
     puzzle = Puzzle(model, model.faces(), edit budget)
-    var solver = Solver(model, puzzle)
-    :order(first) = solver.solve(edit budget) else continue
-    var order = first
-    solver.keep(wanted)
+    :solved(first) = solve(model, puzzle, edit budget) else continue
+    var order = first.order, improver = Improver(first, wanted)
     for fact in wanted {
       if order.has(fact) { continue }
 
       kept = wanted.filter(each => order.has(each))
       with_it = Model { ..model, marks: model.marks + kept + [fact] }
-      if solver.order_with(fact, edit budget) is some(better) {
+      if improver.order_with(fact, edit budget) is some(better) {
         expect with_it.is_stacked_by(better, edit budget)
         order = better
-        solver.keep(wanted)
         improved += 1
       } else {
-        expect solve(with_it, model.faces(), edit budget) is :refutation(_)
+        expect is_refuted(with_it, edit budget)
         refused += 1
       }
     }
