@@ -9,6 +9,9 @@ import ./work { Budget }
 // README.md gives this limit, and how long it takes to reach.
 pub const max_steps = 6_000_000_000
 
+// The head start gets a tenth of the limit.
+const head_start_divisor = 10
+
 // Each cell's faces are a pile, from the bottom up. `is_cut_short` means that the work ran out on a
 // preferred fact that the order lacks.
 pub data Stack { order: Order, cells: List<Cell>, is_cut_short: Bool = false }
@@ -41,29 +44,39 @@ fn search(model: Model, steps: Int, preferred: [Fact]) -> Verdict {
   var budget = Budget { steps }
   puzzle = Puzzle(model, model.faces(), edit budget)
 
-  // Preferences that fold together often lead straight to an order where the plain search is lost.
-  // But others make it far harder, so they only get a head start.
-  var head_start = Budget { steps: steps / 10 }
-  if not preferred.is_empty() {
-    early = stack_preferring(model, puzzle, preferred, edit head_start) catch _ { none }
-    if early is some(stack) { return :stacked(stack) }
+  // The head start's work comes on top of the budget for now. The plain search has to get just what
+  // it would without preferences, or they could make it give up.
+  owed = match head_start(model, puzzle, preferred, steps / head_start_divisor) {
+    :stacked(stack) => return :stacked(stack)
+    :failed(spent) => spent
   }
 
   match solver.solve(model, puzzle, edit budget) {
     :solved(solution) => {
-      var stack = stack_of(model, solution.order, edit budget)
-      budget.steps -= steps / 10 - head_start.steps
-      improve(edit stack, model, solution, preferred, edit budget) catch _ {
-        stack.is_cut_short = true
-      }
+      stack = stack_of(model, solution.order, edit budget)
 
-      :stacked(stack)
+      // The order is safe now, so the head start is paid for from what's left, as far as that goes.
+      :stacked(improved(stack, model, solution, preferred, budget.steps - owed))
     }
     :refutation(lemmas) => {
       group = blamed_by(model, lemmas, edit budget)
       :collision(narrowed(model, group, edit budget))
     }
   }
+}
+
+type HeadStart = stacked(Stack) | failed(spent: Int)
+
+// Preferences that fold together often lead straight to an order where the plain search is lost.
+// But others make it far harder, so they're only tried together for these few steps.
+fn head_start(model: Model, puzzle: Puzzle, preferred: [Fact], steps: Int) -> HeadStart {
+  claim if result is :stacked(stack) { model.is_faultless(stack.order) }
+
+  if preferred.is_empty() { return :failed(0) }
+
+  var budget = Budget { steps }
+  found = stack_preferring(model, puzzle, preferred, edit budget) catch _ { none }
+  if found is some(stack) { :stacked(stack) } else { :failed(steps - budget.steps) }
 }
 
 fn stack_preferring(
@@ -79,26 +92,32 @@ fn stack_preferring(
 }
 
 // Takes the solution that has the stack's order, and adds each preferred fact that can stay beside
-// those that the order has. If the work runs out, the stack so far is still sound.
-fn improve(
-  edit stack: Stack,
+// those that the order has. If the steps run out, the stack so far is still sound.
+fn improved(
+  take stack: Stack,
   model: Model,
   take solution: Solution,
   preferred: [Fact],
-  edit budget: Budget,
-) {
+  steps: Int,
+) -> Stack {
   proved require model.is_faultless(stack.order)
-  claim model.is_faultless(stack.order)
+  claim model.is_faultless(result.order)
 
-  if preferred.is_empty() { return }
+  if preferred.is_empty() { return stack }
 
-  var improver = Improver(solution, preferred)
+  var budget = Budget { steps }, improver = Improver(solution, preferred)
   for fact in preferred {
     if stack.order.has(fact) { continue }
 
-    order = improver.order_with(fact, edit budget) else continue
-    stack = stack_of(model, order, edit budget)
+    {
+      order = improver.order_with(fact, edit budget) else continue
+      stack = stack_of(model, order, edit budget)
+    } catch _ {
+      return Stack { ..stack, is_cut_short: true }
+    }
   }
+
+  stack
 }
 
 fn stack_of(model: Model, order: Order, edit budget: Budget) -> Stack {
