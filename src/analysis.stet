@@ -139,9 +139,19 @@ fn directions_in(mesh: Mesh, folded: Folded, order: Order) -> List<Direction?> {
   directions
 }
 
-// Whether the crease has another direction than the one that was mirrored onto it.
-pub fn Analysis.gave_way(self, crease: Size) -> Bool {
-  @mirrored.get(crease) is some(direction) and @directions[crease] != direction
+// Returns each crease that got another direction than the one that was mirrored onto it, in order,
+// with the direction that it got.
+pub fn Analysis.gave_way(self) -> Map<Size, Direction> {
+  claim every id, asked in @mirrored {
+    if @directions.get(id) is some(some(taken)) and taken != asked { result.has(id) }
+  }
+
+  var turned_over = Map<Size, Direction>()
+  for id, asked in @mirrored {
+    if @directions[id] is some(taken) and taken != asked { turned_over[id] = taken }
+  }
+
+  turned_over
 }
 
 // Returns where a meeting of creases lands.

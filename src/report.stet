@@ -3,6 +3,7 @@ import ./analysis { Analysis }
 import ./folding { Folded }
 import ./grid { Point, in_squares }
 import ./meetings { Trouble }
+import ./mesh { Crease, Mesh }
 import ./notation { spells_crease, words_in }
 import ./pattern { Direction, Stroke }
 import ./silhouette { Silhouette }
@@ -53,12 +54,8 @@ pub fn check(analysis: Analysis) -> Text {
     text.add("{spaced(points)}: {explain(trouble)}\n")
   }
 
-  for id, direction in analysis.directions {
-    if analysis.gave_way(id) and direction is some(taken) {
-      crease = mesh.creases[id]
-      (from, to) = (mesh.vertices[crease.from].at, mesh.vertices[crease.to].at)
-      text.add("Gave way: {line_for(taken, from, to)}\n")
-    }
+  for id, direction in analysis.gave_way() {
+    text.add("Gave way: {line_for(mesh, mesh.creases[id], direction)}\n")
   }
 
   if was_cut_short(analysis) { text.add("{ran_out}\n") }
@@ -183,14 +180,14 @@ fn filled_in_lines(analysis: Analysis) -> Text {
   claim lists_filled_in(result.bytes.line_list(), analysis, analysis.mesh.creases.size)
 
   mesh = analysis.mesh
+  gave_way = analysis.gave_way()
   var added = ""
   for id, crease in mesh.creases {
     invariant lists_filled_in(added.bytes.line_list(), analysis, id)
 
     if crease.given is none and analysis.directions[id] is some(direction) {
-      (from, to) = (mesh.vertices[crease.from].at, mesh.vertices[crease.to].at)
-      var line = line_for(direction, from, to)
-      if analysis.gave_way(id) {
+      var line = line_for(mesh, crease, direction)
+      if gave_way.has(id) {
         proof notation.comment_adds_no_word(line, " gave way")
         line.add(" # gave way")
       }
@@ -204,14 +201,17 @@ fn filled_in_lines(analysis: Analysis) -> Text {
   added
 }
 
-fn line_for(direction: Direction, from: Point, to: Point) -> Text {
+// Spells the crease as a line of a design that gives it this direction.
+fn line_for(mesh: Mesh, crease: Crease, direction: Direction) -> Text {
   claim every byte in result.bytes { byte >= ' ' }
   claim words_in(result) is [mark, first, second]
+    and mesh.vertices.get(crease.from)?.at is some(from)
+    and mesh.vertices.get(crease.to)?.at is some(to)
     and notation.spells_mark(mark, direction)
     and notation.point_in(first) == (from.x, from.y)
     and notation.point_in(second) == (to.x, to.y)
 
-  (first, second) = (from.text(), to.text())
+  (first, second) = (mesh.vertices[crease.from].at.text(), mesh.vertices[crease.to].at.text())
   proof notation.words_read_back(direction.letter, first, second)
   "{direction.letter} {first} {second}"
 }
@@ -245,7 +245,7 @@ pub fn summary(analysis: Analysis) -> Text {
 }
 
 fn on_mirroring(analysis: Analysis) -> Text {
-  count = analysis.mirrored.count((id, _) => analysis.gave_way(id))
+  count = analysis.gave_way().size
   if count == 0 { return "" }
   told = "{count.with_noun("mirrored direction", "mirrored directions")} gave way. "
   if was_cut_short(analysis) { "{told}{ran_out} " } else { told }
