@@ -154,6 +154,11 @@ pub fn Analysis.gave_way(self) -> Map<Size, Direction> {
   turned_over
 }
 
+// Whether the work ran out before every mirrored direction was settled.
+pub fn Analysis.was_cut_short(self) -> Bool {
+  @layers is some(:stacked(stack)) and stack.is_cut_short
+}
+
 // Returns where a meeting of creases lands.
 pub fn Analysis.landing_of(self, folded: Folded, meeting: Size) -> Point {
   vertex = @mesh.vertices[meeting]

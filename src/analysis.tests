@@ -2,6 +2,8 @@ import random
 import ./picture
 import ./report
 import ./samples
+import ./summary
+import ./wording
 
 test "no scribble has a folded position unless its angles are sound" (seed: u32) {
   var rng = random.new(seed)
@@ -32,7 +34,7 @@ test "a damaged design is refused or reported on" (position: u16, new_byte: u8?)
   if new_byte is some(byte) { input[index] = byte } else { input.truncate(index) }
 
   found = analyze(input.utf8_lossy()) catch _ { return }
-  expect report.check(found).contains(report.caveat)
+  expect report.check(found).contains(wording.caveat)
   expect picture.svg(found).ends_with("</svg>\n")
 }
 
@@ -54,8 +56,7 @@ test "mirroring changes no face or verdict, and does what marking twice does if 
     max_steps = if round % 2 == 0 { some(search.max_steps) } else { none }
     (plain, found) = (analyze(design, max_steps), analyze(design, max_steps, true))
     expect found.mesh.creases == plain.mesh.creases and found.folded == plain.folded
-    expect found.troubles == plain.troubles
-      and report.summary(found).ends_with(report.summary(plain))
+    expect found.troubles == plain.troubles and summary.text(found).ends_with(summary.text(plain))
 
     mirrored = mirror.directions(found.mesh)
     if mirrored.is_empty() {

@@ -3,11 +3,15 @@ import cli
 import io
 import system
 import ./analysis { Analysis }
+import ./completed_file
+import ./face_list
 import ./mesh
 import ./pattern
 import ./picture
 import ./report
 import ./search
+import ./summary
+import ./wording
 
 // Checks a grid-based crease pattern. FILE may be - for standard input. It has a line such as
 // "sheet 4 4", and then one such as "M 0,0 4,4" for each crease: M for a mountain, V for a valley,
@@ -60,12 +64,12 @@ fn Command.file(self) -> cli.FileOrDash {
 }
 
 fn run(command: Command, max_steps: Int?, should_mirror: Bool) -> u8 {
-  // Unless the layers were settled, a verdict never goes out without the warning about them.
+  // Unless the layers were settled, what was found never goes out without the warning about them.
   claim if succeeds and result != output_lost and (max_steps is none or result == search_gave_up) {
     if command is :check(_) {
-      io.printed() is some(text) and text.ends_with("{report.caveat}\n")
+      io.printed() is some(text) and text.ends_with("{wording.caveat}\n")
     } else {
-      any tell(_, message) returned _ { message.ends_with(report.caveat) }
+      any tell(_, message) returned _ { message.ends_with(wording.caveat) }
     }
   }
 
@@ -76,11 +80,11 @@ fn run(command: Command, max_steps: Int?, should_mirror: Bool) -> u8 {
         and (result == 0)
           == (found.troubles.is_empty() and found.layers is none | some(:stacked(_)))
         and (result == search_gave_up) == (found.layers is some(:gave_up))
-        and if command is :complete(_) { io.printed() == report.completed(design, found).bytes }
+        and if command is :complete(_) { io.printed() == completed_file.text(design, found).bytes }
         and if command is :check(_) {
           io.printed() == report.check(found).bytes
         } else {
-          any tell(_, message) returned _ { message == report.summary(found) }
+          any tell(_, message) returned _ { message == summary.text(found) }
         }
     }
   }
@@ -89,8 +93,8 @@ fn run(command: Command, max_steps: Int?, should_mirror: Bool) -> u8 {
   found = analyze(design, max_steps, should_mirror)
   output = match command {
     :check(_) => report.check(found)
-    :complete(_) => report.completed(design, found)
-    :faces(_) => report.faces(found)
+    :complete(_) => completed_file.text(design, found)
+    :faces(_) => face_list.text(found)
     :draw(_) => picture.svg(found)
   }
 
@@ -99,7 +103,7 @@ fn run(command: Command, max_steps: Int?, should_mirror: Bool) -> u8 {
   }
 
   exit_code = exit_code_for(found)
-  if command is :check(_) { exit_code } else { tell(exit_code, report.summary(found)) }
+  if command is :check(_) { exit_code } else { tell(exit_code, summary.text(found)) }
 }
 
 fn exit_code_for(found: Analysis) -> u8 {

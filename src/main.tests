@@ -63,13 +63,13 @@ test "points that only fail together are listed together" with scenarios {
   })
 }
 
-const all_pass = "creases: Every meeting passes the local tests. {report.caveat}\n"
+const all_pass = "creases: Every meeting passes the local tests. {wording.caveat}\n"
 
 test "complete keeps what was written, and adds what was missing" with scenarios {
   design = "sheet 2 2 # mine\nM 0,1 2,1\n? 1,0 1,2\nm 1,0 1,1"
   with_tool(() => {
     expect run_command("complete -", input: design) == CommandResult {
-      stdout: "{design}\n\n# Filled in. {report.caveat}\nV 1,1 1,2\n",
+      stdout: "{design}\n\n# Filled in. {wording.caveat}\nV 1,1 1,2\n",
       stderr: all_pass,
     }
 
@@ -82,8 +82,8 @@ test "complete still fills in what it can when there's trouble" with scenarios {
   with_tool(() => {
     expect run_command("complete -", input: design) == CommandResult {
       exit_code: 1,
-      stdout: "{design}\n# Filled in. {report.caveat}\nV 2,0 2,2\n",
-      stderr: "creases: Trouble at 1 point. {report.no_folded_position} {report.caveat}\n",
+      stdout: "{design}\n# Filled in. {wording.caveat}\nV 2,0 2,2\n",
+      stderr: "creases: Trouble at 1 point. {wording.no_folded_position} {wording.caveat}\n",
     }
   })
 }
@@ -111,7 +111,7 @@ test "faces land despite wrong directions, but not despite wrong angles" with sc
       == ["front", "back ", "back ", "front"]
     expect run_command("faces -", input: "sheet 2 2\nM 1,0 1,1\nM 1,1 2,1") == CommandResult {
       exit_code: 1,
-      stderr: "creases: Trouble at 1 point. {report.no_folded_position} {report.caveat}\n",
+      stderr: "creases: Trouble at 1 point. {wording.no_folded_position} {wording.caveat}\n",
     }
   })
 }
@@ -160,7 +160,7 @@ test "complete only keeps the layers apart with --layers" with scenarios {
     }
 
     expect run_command("complete -", input: design) == CommandResult {
-      stdout: "{design}\n# Filled in. {report.caveat}\nV 3,0 3,1\n",
+      stdout: "{design}\n# Filled in. {wording.caveat}\nV 3,0 3,1\n",
       stderr: all_pass,
     }
   })
@@ -216,7 +216,7 @@ test "a twist's flaps may overlap in a ring" with scenarios {
 
 // Returns what `check` prints without --layers, with this in place of the warning.
 fn check_ending_with(design: Str, ending: Str) -> Text {
-  run_command("check -", input: design).stdout.replace(report.caveat, ending)
+  run_command("check -", input: design).stdout.replace(wording.caveat, ending)
 }
 
 test "check says that the layers can be stacked, or lists the faces to blame" with scenarios {
@@ -252,11 +252,11 @@ test "--layers changes nothing when the local tests find trouble" with scenarios
 const flaps = "sheet 4 1\nM 1,0 1,1\n? 3,0 3,1\n"
 
 fn filled_in(design: Str, added: Str) -> CommandResult {
-  CommandResult { stdout: "{design}\n# Filled in. {report.caveat}\n{added}", stderr: all_pass }
+  CommandResult { stdout: "{design}\n# Filled in. {wording.caveat}\n{added}", stderr: all_pass }
 }
 
 fn stacked_with(design: Str, added: Str) -> CommandResult {
-  CommandResult { stdout: "{design}\n# Filled in. {report.stacked}\n{added}", stderr: can_stack }
+  CommandResult { stdout: "{design}\n# Filled in. {wording.stacked}\n{added}", stderr: can_stack }
 }
 
 test "both flaps only fold the same way with --mirror" with scenarios {
@@ -384,9 +384,9 @@ test "complete corrects a verdict that's no longer true, and only once" with sce
     expect run_command("complete --layers -", input: edited) == corrected
     expect run_command("complete --layers -", input: corrected.stdout) == corrected
     expect run_command("complete -", input: edited)
-      == CommandResult { stdout: "{edited}\n# Checked again. {report.caveat}\n", stderr: all_pass }
+      == CommandResult { stdout: "{edited}\n# Checked again. {wording.caveat}\n", stderr: all_pass }
     expect run_command("complete --layers -", input: mended) == CommandResult {
-      stdout: "{mended}\n# Checked again. {report.stacked}\n",
+      stdout: "{mended}\n# Checked again. {wording.stacked}\n",
       stderr: can_stack,
     }
   })
@@ -501,7 +501,7 @@ test "standard input may have CR LF, a small letter and a comment" with scenario
   })
 }
 
-const one_fails = "creases: Trouble at 1 point. {report.caveat}\n"
+const one_fails = "creases: Trouble at 1 point. {wording.caveat}\n"
 
 test "complete fills in the meeting next to a troublesome point" with scenarios {
   design = "sheet 4 2\nM 1,0 1,2\nM 0,1 2,1\n? 2,1 4,1\n? 3,0 3,2\n"

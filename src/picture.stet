@@ -6,9 +6,9 @@ import ./folding { Folded }
 import ./grid { Point, in_squares }
 import ./overhead
 import ./pattern { Direction }
-import ./report
 import ./shape { Shape }
 import ./silhouette { Silhouette }
+import ./wording
 
 // These are in pixels. Each drawing is scaled to fit a square panel.
 const panel_side = 480.0
@@ -72,7 +72,7 @@ pub fn svg(analysis: Analysis) -> Text {
   folded_panel: Html = if analysis.folded is some(folded) {
     draw_folded(analysis, folded)
   } else {
-    "<text x='820' y='304' text-anchor='middle'>{report.no_folded_position}</text>"
+    "<text x='820' y='304' text-anchor='middle'>{wording.no_folded_position}</text>"
   }
 
   page: Html = """
@@ -82,8 +82,8 @@ pub fn svg(analysis: Analysis) -> Text {
     {draw_sheet(analysis)}
     {folded_panel}
     {draw_legend()}{draw_layers_legend(analysis)}
-    <text x="40" y="622" font-weight="bold">{report.verdict(analysis)}</text>
-    <text x="40" y="646">{report.on_layers(analysis, " ")}</text>
+    <text x="40" y="622" font-weight="bold">{wording.on_local_tests(analysis)}</text>
+    <text x="40" y="646">{wording.on_layers(analysis, " ")}</text>
     </svg>
 
     """
@@ -226,7 +226,7 @@ fn draw_marks(analysis: Analysis, view: View, place_of: fn(Size) -> Point) -> Li
   for trouble in analysis.troubles {
     for vertex in trouble.vertices() {
       at = place_of(vertex)
-      title = "{analysis.mesh.vertices[vertex].at}: {report.explain(trouble)}"
+      title = "{analysis.mesh.vertices[vertex].at}: {wording.explain(trouble)}"
       marks.push(draw_mark(view.x(at), view.y(at), title))
     }
   }

@@ -26,11 +26,11 @@ test "with wrong angles, the point is marked and there's no silhouette" {
   picture = picture_of("sheet 2 2\n? 1,0 1,1")
   expect picture.contains(`<circle cx="280" cy="304"`)
   expect picture.contains("points='280,64 280,304' stroke='#8a8a8a'/>")
-  expect picture.contains(report.no_folded_position) and not picture.contains("Folded")
+  expect picture.contains(wording.no_folded_position) and not picture.contains("Folded")
 }
 
 test "a picture that passes carries the warning about layers" {
-  expect picture_of("sheet 1 1").replace("&#39;", "'").contains(report.caveat)
+  expect picture_of("sheet 1 1").replace("&#39;", "'").contains(wording.caveat)
 }
 
 // Returns what's between each `opening` and the next `closing`.
@@ -82,7 +82,7 @@ test "the picture has each mark in its color, and each trouble where it lies and
   in_legend: List<List<Text>> = [["570", "580"]]
   expect parts_of(picture, `<circle cx="`, `" r=`)
     == (on_sheet + on_silhouette + in_legend).map(at => at.join(`" cy="`))
-  expect picture.replace("&#39;", "'").contains(report.caveat)
+  expect picture.replace("&#39;", "'").contains(wording.caveat)
 }
 
 fn picture_with_layers(design: Str, max_steps: Int = 1 << 30) -> Text {
@@ -113,7 +113,7 @@ test "a flap shows its back if it's folded on top, and is hidden if it's folded 
 test "the picture has the directions that were found, and their verdict" {
   picture = picture_with_layers("sheet 5 1\nV 2,0 2,1\n? 3,0 3,1")
   expect picture.contains("points='328,256 328,352' stroke='#c62f3e' stroke-dasharray")
-  expect picture.contains(report.stacked) and not picture.contains(report.caveat)
+  expect picture.contains(wording.stacked) and not picture.contains(wording.caveat)
 }
 
 test "without an order the silhouette stays, and any group to blame is shaded" {
@@ -130,8 +130,8 @@ test "without an order the silhouette stays, and any group to blame is shaded" {
     "200,264 280,264 280,344 200,344",
     "280,264 440,264 440,344 280,344",
   ]
-  expect collided.contains(report.collision) and not collided.contains(report.caveat)
-  expect gave_up.contains("{report.gave_up} {report.caveat}") and not gave_up.contains("#dcc6f2")
+  expect collided.contains(wording.collision) and not collided.contains(wording.caveat)
+  expect gave_up.contains("{wording.gave_up} {wording.caveat}") and not gave_up.contains("#dcc6f2")
 }
 
 // Returns each number on the sheet, and the pixel at the middle of its foot.

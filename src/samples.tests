@@ -30,6 +30,17 @@ pub fn design_of(width: Int, height: Int, lines: [Written]) -> Text {
   text
 }
 
+// Reads back points that were printed with spaces between them.
+pub fn points_in(text: Str) -> List<Point> {
+  text.words().map(word => {
+    [x, y] = word.split(',').map(
+      number => (2.0 * (number.to_float() else panic("it's a number"))).to_int()
+        else panic("it fits")
+    ) else panic("a point has two numbers")
+    Point { x, y }
+  })
+}
+
 // Walks each crease half a square at a time, and notes the marks on every step.
 pub fn marks_by_step(lines: [Written]) -> Map<(Point, Int), Set<Text>> {
   var marks = Map<(Point, Int), Set<Text>>()
