@@ -11,6 +11,14 @@ import ./pattern { Direction, Stroke }
 import ./placement { unmoved }
 import ./search { Verdict }
 
+pub data Options {
+  // Search for an order of the layers too, and give up after `max_steps`.
+  layers: Bool = false,
+  max_steps: Int = search.max_steps,
+  // Give unmarked creases the directions that are marked on their images, wherever they can fold.
+  mirror: Bool = false,
+}
+
 pub data Analysis {
   mesh: Mesh,
   // This has an item for each of the mesh's creases, whether it was supplied or filled in.
@@ -35,9 +43,7 @@ pub spec fn Analysis.keeps_marks(self, strokes: [Stroke]) -> Bool {
   }
 }
 
-// With `max_steps`, it searches for an order of the layers too. With `should_mirror`, unmarked
-// creases take the directions that are marked on their images, wherever they can.
-pub fn analyze(design: Str, max_steps: Int? = none, should_mirror: Bool = false) -> Analysis {
+pub fn analyze(design: Str, options: Options = Options {}) -> Analysis {
   claim if succeeds {
     pattern.parse(design) returns written
       and result.mesh.sheet == written.sheet
@@ -59,12 +65,12 @@ pub fn analyze(design: Str, max_steps: Int? = none, should_mirror: Bool = false)
   }
 
   claim if succeeds {
-    (result.layers is not none) == (max_steps is not none and result.troubles.is_empty())
+    (result.layers is not none) == (options.layers and result.troubles.is_empty())
   }
 
   // What gave way is judged by all that the mirror asks for.
   claim if succeeds {
-    if should_mirror {
+    if options.mirror {
       result.mirrored == mirror.directions(result.mesh)
     } else {
       result.mirrored.is_empty()
@@ -83,7 +89,7 @@ pub fn analyze(design: Str, max_steps: Int? = none, should_mirror: Bool = false)
   }
 
   split = mesh.split(pattern.parse(design))
-  mirrored: Map<Size, Direction> = if should_mirror { mirror.directions(split) } else { Map() }
+  mirrored: Map<Size, Direction> = if options.mirror { mirror.directions(split) } else { Map() }
   Completion { directions, troubles } = completion.complete(split, mirrored)
   folded = if meetings.have_sound_angles(split) {
     some(folding.fold(faces.trace(split)) else panic("sound angles make all routes agree"))
@@ -92,11 +98,11 @@ pub fn analyze(design: Str, max_steps: Int? = none, should_mirror: Bool = false)
   }
 
   var found = Analysis { mesh: split, directions, mirrored, troubles, folded, layers: none }
-  if max_steps is some(steps) and found.troubles.is_empty() {
+  if options.layers and found.troubles.is_empty() {
     paper = found.folded else panic("wrong angles are trouble")
     model = Model.of(found.mesh, paper)
     preferred = found.mirrored.map((id, direction) => layers.fact_for(paper, id, direction))
-    verdict = search.settle(model, steps, preferred)
+    verdict = search.settle(model, options.max_steps, preferred)
     if verdict is :stacked(stack) {
       prove every id in 0..model.marks.size { not model.has_fault(stack.order, :wrong_way(id)) }
       found.directions = directions_in(found.mesh, paper, stack.order)
@@ -109,9 +115,9 @@ pub fn analyze(design: Str, max_steps: Int? = none, should_mirror: Bool = false)
 }
 
 // Mirroring adds no crease, moves no face, and neither causes trouble nor hides any.
-pub proof fn mirroring_only_changes_directions(design: Str, max_steps: Int?) {
-  claim if analyze(design, max_steps, false) returns plain
-      and analyze(design, max_steps, true) returns mirrored {
+pub proof fn mirroring_only_changes_directions(design: Str, options: Options) {
+  claim if analyze(design, Options { ..options, mirror: false }) returns plain
+      and analyze(design, Options { ..options, mirror: true }) returns mirrored {
     mirrored.mesh == plain.mesh
       and mirrored.folded == plain.folded
       and mirrored.troubles == plain.troubles
@@ -119,9 +125,9 @@ pub proof fn mirroring_only_changes_directions(design: Str, max_steps: Int?) {
 }
 
 // Wherever the layers are stacked without mirroring, they're stacked with it.
-pub proof fn mirroring_loses_no_order(design: Str, max_steps: Int) {
-  claim if analyze(design, max_steps, false) returns plain
-      and analyze(design, max_steps, true) returns mirrored {
+pub proof fn mirroring_loses_no_order(design: Str, options: Options) {
+  claim if analyze(design, Options { ..options, mirror: false }) returns plain
+      and analyze(design, Options { ..options, mirror: true }) returns mirrored {
     if plain.layers is some(:stacked(_)) { mirrored.layers is some(:stacked(_)) }
   }
 }

@@ -53,8 +53,9 @@ test "mirroring changes no face or verdict, and does what marking twice does if 
   var rng = random.new(9), folds_count = 0, clashes = 0
   for round in 0..1500 {
     design = samples.small_design(edit rng).text()
-    max_steps = if round % 2 == 0 { some(search.max_steps) } else { none }
-    (plain, found) = (analyze(design, max_steps), analyze(design, max_steps, true))
+    options = Options { layers: round % 2 == 0 }
+    plain = analyze(design, options)
+    found = analyze(design, Options { ..options, mirror: true })
     expect found.mesh.creases == plain.mesh.creases and found.folded == plain.folded
     expect found.troubles == plain.troubles and summary.text(found).ends_with(summary.text(plain))
 
@@ -64,10 +65,10 @@ test "mirroring changes no face or verdict, and does what marking twice does if 
       continue
     }
 
-    twice = analyze(marked_twice(design, found.mesh), max_steps)
+    twice = analyze(marked_twice(design, found.mesh), options)
     if twice.troubles.is_empty() and twice.layers is none | some(:stacked(_)) {
       expect mirrored.all((id, direction) => found.directions[id] == direction)
-      expect max_steps is not none or found.directions == twice.directions
+      expect options.layers or found.directions == twice.directions
       folds_count += 1
     } else if plain.troubles.is_empty() {
       clashes += 1

@@ -1,5 +1,5 @@
 // What `complete` prints: the designer's own text, and the directions that were filled in.
-import ./analysis { Analysis }
+import ./analysis { Analysis, Options }
 import ./notation { spells_crease, words_in }
 import ./pattern { Stroke }
 import ./wording { line_for, on_layers }
@@ -73,15 +73,9 @@ fn has_stale_comment(design: Str, remark: Str) -> Bool {
 }
 
 // However an added line is read, it doesn't lie over any part of a crease that the designer marked.
-pub proof fn added_lines_avoid_marks(
-  design: Str,
-  max_steps: Int?,
-  should_mirror: Bool,
-  marked: Stroke,
-  added: Stroke,
-) {
+pub proof fn added_lines_avoid_marks(design: Str, options: Options, marked: Stroke, added: Stroke) {
   claim if pattern.parse(design) returns written
-      and analysis.analyze(design, max_steps, should_mirror) returns found
+      and analysis.analyze(design, options) returns found
       and text(design, found) returns printed {
     every line in printed.bytes[design.size..].line_list() {
       if written.strokes.has(marked)

@@ -1,7 +1,6 @@
 import random
 import ./mesh
 import ./samples
-import ./search
 import ./summary
 import ./wording { caveat, collision, gave_up, stacked }
 
@@ -53,8 +52,8 @@ test "the last verdict comment says what this run found, and none is added witho
   for _ in 0..1500 {
     plain = samples.small_design(edit rng).text()
     design = with_old_verdicts(edit rng, plain)
-    max_steps: Int? = [none, some(10), some(search.max_steps)][rng.below(3)]
-    found = analysis.analyze(design, max_steps, rng.below(2) == 0)
+    options = samples.layer_options(edit rng)
+    found = analysis.analyze(design, Options { ..options, mirror: rng.below(2) == 0 })
     (printed, words) = (text(design, found), on_layers(found, " "))
     expect printed.starts_with(design) and summary.text(found).ends_with(words)
     expect (last_verdict_in(printed) else words) == words

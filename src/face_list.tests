@@ -1,10 +1,10 @@
 import random
+import ./analysis { Options }
 import ./completed_file
 import ./mesh
 import ./piling
 import ./report
 import ./samples { points_in }
-import ./search
 import ./summary
 import ./tiles
 import ./wording { no_folded_position }
@@ -49,7 +49,7 @@ test "the piles that are listed fold the design that complete prints" (seed: u32
   var rng = random.new(seed)
   for _ in 0..10 {
     drawn = samples.small_design(edit rng)
-    found = analysis.analyze(drawn.text(), search.max_steps)
+    found = analysis.analyze(drawn.text(), Options { layers: true })
     if found.layers is not some(:stacked(_)) { continue }
 
     lines = completed_file.text(drawn.text(), found).lines()[1..].filter_map(line => {

@@ -2,21 +2,20 @@
 import cli
 import io
 import system
-import ./analysis { Analysis }
+import ./analysis { Analysis, Options }
 import ./completed_file
 import ./face_list
 import ./mesh
 import ./pattern
 import ./picture
 import ./report
-import ./search
 import ./summary
 import ./wording
 
 // Checks a grid-based crease pattern. FILE may be - for standard input. It has a line such as
 // "sheet 4 4", and then one such as "M 0,0 4,4" for each crease: M for a mountain, V for a valley,
 // or ? if it's unmarked.
-data Options {
+data Arguments {
   layers: Bool,  // search for directions and an order of the layers that avoid a collision
   mirror: Bool,  // fill in each unmarked crease like its left-right mirror image, if it can fold so
   command: Command,
@@ -28,33 +27,19 @@ type Command =
   | faces(file: cli.FileOrDash)     // list where each face lands
   | draw(file: cli.FileOrDash)      // print the sheet and its silhouette as an SVG picture
 
-Options is cli.Cli { command as "COMMAND" }
+Arguments is cli.Cli { command as "COMMAND" }
 
 const trouble_found: u8 = 1
 const invalid_input: u8 = 2
 const output_lost: u8 = 3
 const search_gave_up: u8 = 4
 
-data InvalidInput { message: Text }
+data Unreadable { message: Text }
 
 fn read_design(file: cli.FileOrDash) -> Text {
-  bytes = io.reader_or_stdin(file.path()).read_all() catch e {
-    fail InvalidInput { message: "{e}" }
-  }
+  bytes = io.reader_or_stdin(file.path()).read_all() catch e { fail Unreadable { message: "{e}" } }
 
-  bytes.into_text() else fail InvalidInput { message: "the design isn't UTF-8 text" }
-}
-
-fn analyze(design: Str, max_steps: Int? = none, should_mirror: Bool = false) -> Analysis {
-  analysis.analyze(design, max_steps, should_mirror) catch e {
-    message = match e {
-      pattern.InvalidLine(line) => "line {line.line_number}: {line.mistake.message}"
-      mesh.Contradiction(lines) =>
-        "the mountain on line {lines.mountain_line} overlaps the valley on line {lines.valley_line}"
-    }
-
-    fail InvalidInput { message }
-  }
+  bytes.into_text() else fail Unreadable { message: "the design isn't UTF-8 text" }
 }
 
 fn Command.file(self) -> cli.FileOrDash {
@@ -63,9 +48,9 @@ fn Command.file(self) -> cli.FileOrDash {
   }
 }
 
-fn run(command: Command, max_steps: Int?, should_mirror: Bool) -> u8 {
+fn run(command: Command, options: Options) -> u8 {
   // Unless the layers were settled, what was found never goes out without the warning about them.
-  claim if succeeds and result != output_lost and (max_steps is none or result == search_gave_up) {
+  claim if succeeds and result != output_lost and (not options.layers or result == search_gave_up) {
     if command is :check(_) {
       io.printed() is some(text) and text.ends_with("{wording.caveat}\n")
     } else {
@@ -76,7 +61,7 @@ fn run(command: Command, max_steps: Int?, should_mirror: Bool) -> u8 {
   // The exit code and all that's said come from the analysis of the design that was read.
   claim if succeeds and result != output_lost {
     any read_design(_) returned design {
-      analysis.analyze(design, max_steps, should_mirror) returns found
+      analysis.analyze(design, options) returns found
         and (result == 0)
           == (found.troubles.is_empty() and found.layers is none | some(:stacked(_)))
         and (result == search_gave_up) == (found.layers is some(:gave_up))
@@ -90,7 +75,7 @@ fn run(command: Command, max_steps: Int?, should_mirror: Bool) -> u8 {
   }
 
   design = read_design(command.file())
-  found = analyze(design, max_steps, should_mirror)
+  found = analysis.analyze(design, options)
   output = match command {
     :check(_) => report.check(found)
     :complete(_) => completed_file.text(design, found)
@@ -121,7 +106,16 @@ fn tell(exit_code: u8, message: Str) -> u8 {
 }
 
 fn main() -> u8 {
-  options = cli.read<Options>("creases") catch e { return cli.report(e) }
-  max_steps = if options.layers { some(search.max_steps) } else { none }
-  run(options.command, max_steps, options.mirror) catch e { tell(invalid_input, e.message) }
+  arguments = cli.read<Arguments>("creases") catch e { return cli.report(e) }
+  options = Options { layers: arguments.layers, mirror: arguments.mirror }
+  run(arguments.command, options) catch e {
+    message = match e {
+      Unreadable(input) => input.message
+      pattern.InvalidLine(line) => "line {line.line_number}: {line.mistake.message}"
+      mesh.Contradiction(lines) =>
+        "the mountain on line {lines.mountain_line} overlaps the valley on line {lines.valley_line}"
+    }
+
+    tell(invalid_input, message)
+  }
 }

@@ -119,7 +119,7 @@ test "faces land despite wrong directions, but not despite wrong angles" with sc
 test "draw prints a picture" with scenarios {
   with_tool(() => {
     expect run_command("draw letter.txt")
-      == CommandResult { stdout: picture.svg(analyze(letter)), stderr: all_pass }
+      == CommandResult { stdout: picture.svg(analysis.analyze(letter)), stderr: all_pass }
   })
 }
 

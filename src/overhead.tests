@@ -1,13 +1,13 @@
 import random
-import ./analysis
+import ./analysis { Options }
 import ./folding
 import ./layers
 import ./samples
 
 test "an edge is drawn just where different faces show on its two sides" (seed: u32) {
   var rng = random.new(seed)
-  found =
-    analysis.analyze(samples.design_of(4, 4, samples.sound_lines(edit rng, 4, "?", 6)), 1 << 30)
+  design = samples.design_of(4, 4, samples.sound_lines(edit rng, 4, "?", 6))
+  found = analysis.analyze(design, Options { layers: true })
   some(:stacked(stack)) = found.layers else return
   faces = found.folded?.faces else panic("the angles are sound")
   var drawn = Set<(Point, Int)>()

@@ -1,6 +1,7 @@
 import random
-import ./analysis
+import ./analysis { Options }
 import ./samples
+import ./search
 import ./tiles
 
 const trapped: [u8] = embed "../designs/trapped.txt"
@@ -85,8 +86,8 @@ test "the picture has each mark in its color, and each trouble where it lies and
   expect picture.replace("&#39;", "'").contains(wording.caveat)
 }
 
-fn picture_with_layers(design: Str, max_steps: Int = 1 << 30) -> Text {
-  svg(analysis.analyze(design, max_steps)).replace("&#39;", "'")
+fn picture_with_layers(design: Str, max_steps: Int = search.max_steps) -> Text {
+  svg(analysis.analyze(design, Options { layers: true, max_steps })).replace("&#39;", "'")
 }
 
 // Returns the points of each shape in the group that starts with this.
@@ -155,8 +156,8 @@ test "a face is only numbered where there's room" {
 
 test "each face of a small design has its own number inside it" (seed: u32) {
   var rng = random.new(seed)
-  found =
-    analysis.analyze(samples.design_of(4, 4, samples.sound_lines(edit rng, 4, "?", 4)), 1 << 30)
+  design = samples.design_of(4, 4, samples.sound_lines(edit rng, 4, "?", 4))
+  found = analysis.analyze(design, Options { layers: true })
   if found.layers is none { return }
 
   // Half a square is 60 pixels, and `holds` takes a spot that's four times as fine.
@@ -195,7 +196,8 @@ fn DrawnCrease.has_gap(self) -> Bool {
 }
 
 test "on a fine grid, a filled-in crease doesn't look supplied" {
-  found = analysis.analyze("sheet 80 1\nM 1,0 1,1\n? 79,0 79,1\n", none, each(false, true))
+  options = Options { mirror: each(false, true) }
+  found = analysis.analyze("sheet 80 1\nM 1,0 1,1\n? 79,0 79,1\n", options)
   expect creases_in(svg(found)) is [supplied, filled_in]
     and supplied.dashes.is_empty()
     and filled_in.has_gap()

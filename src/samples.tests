@@ -1,5 +1,6 @@
 // Designs for the tests of several modules.
 import random
+import ./analysis { Options }
 import ./grid { Point }
 import ./layers { Fact, Model }
 
@@ -155,6 +156,11 @@ pub fn small_design(edit rng: random.Rng) -> Drawn {
   marks = ["MV", "MV?", "MV????", "?"][rng.below(4)]
   sparseness = [2, 4, 8][rng.below(3)]
   cropped(width, height, sound_lines(edit rng, 6, marks, sparseness))
+}
+
+// Returns options that skip the layers, give up on them at once, or search them in full.
+pub fn layer_options(edit rng: random.Rng) -> Options {
+  [Options {}, Options { layers: true, max_steps: 10 }, Options { layers: true }][rng.below(3)]
 }
 
 // Returns a direction for most of the model's folds.

@@ -1,16 +1,17 @@
 // These test that the commands all tell the same story.
 import random
+import ./analysis { Options }
 import ./completed_file
 import ./face_list
 import ./mirror
 import ./report
 import ./samples
-import ./search
 import ./summary
 
 test "giving up is followed by the warning, and nothing is filled in or piled" {
   design = "sheet 5 1\nV 2,0 2,1\n? 3,0 3,1\n"
-  (plain, found) = (analysis.analyze(design), analysis.analyze(design, 10))
+  plain = analysis.analyze(design)
+  found = analysis.analyze(design, Options { layers: true, max_steps: 10 })
   sentence = "The search for an order of the layers gave up."
   expect report.check(found) == report.check(plain).replace(caveat, "{sentence}\n{caveat}")
   expect summary.text(found) == "Every meeting passes the local tests. {sentence} {caveat}"
@@ -37,8 +38,7 @@ test "a piece gets its mirrored direction, or every command says that it gave wa
   var rng = random.new(11), endings = Set<Text>()
   for _ in 0..3000 {
     design = samples.small_design(edit rng).text()
-    max_steps: Int? = [none, some(10), some(search.max_steps)][rng.below(3)]
-    found = analysis.analyze(design, max_steps, true)
+    found = analysis.analyze(design, Options { ..samples.layer_options(edit rng), mirror: true })
     pieces = turned_over_in(found)
     ending = "{on_local_tests(found)} {on_layers(found, " ")}"
     expect summary.text(found) == match pieces.size {
@@ -53,7 +53,7 @@ test "a piece gets its mirrored direction, or every command says that it gave wa
 
     printed = completed_file.text(design, found)
     if found.layers is some(:collision(_) | :gave_up) {
-      expect found.directions == analysis.analyze(design, none, true).directions
+      expect found.directions == analysis.analyze(design, Options { mirror: true }).directions
       expect printed == design
     } else {
       expect printed.lines()
@@ -75,8 +75,8 @@ test "if the work runs out on a mirrored direction, that follows the list and th
   sentence = "The work ran out, so more might have stayed."
   passes = "Every meeting passes the local tests."
   var summaries = List<Text>()
-  for steps in 0..100_000 by 100 {
-    found = analysis.analyze(design, steps, true)
+  for max_steps in 0..100_000 by 100 {
+    found = analysis.analyze(design, Options { layers: true, max_steps, mirror: true })
     summaries.push(summary.text(found))
     if summary.text(found).contains(sentence) {
       expect report.check(found)
