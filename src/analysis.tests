@@ -1,7 +1,7 @@
 import random
 import ./picture
 import ./report
-import ./samples
+import ./samples { spelled }
 import ./summary
 import ./wording
 
@@ -40,11 +40,7 @@ test "a damaged design is refused or reported on" (position: u16, new_byte: u8?)
 
 // Marks each mirrored direction by hand, as the designer had to.
 fn marked_twice(design: Str, split: Mesh) -> Text {
-  lines = mirror.directions(split).map((id, direction) => {
-    crease = split.creases[id]
-    "{direction.letter} {split.vertices[crease.from].at} {split.vertices[crease.to].at}\n"
-  })
-
+  lines = mirror.directions(split).map((id, direction) => "{spelled(split, id, direction)}\n")
   design + lines.join("")
 }
 

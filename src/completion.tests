@@ -1,7 +1,7 @@
 import random
 import ./mesh
 import ./pattern
-import ./samples
+import ./samples { spelled }
 import ./stacking
 
 fn mesh_of(design: Str) -> Mesh { mesh.split(pattern.parse(design)) }
@@ -100,6 +100,13 @@ test "marks are kept, reported trouble is real, and every other point can be sta
   expect passes > 200 and conflicts > 200
 }
 
+// Spells out the design with just these directions.
+fn marked_with(split: Mesh, side: Int, directions: [Direction?]) -> Text {
+  var design = "sheet {side} {side}\n"
+  for id, direction in directions { design.add("{spelled(split, id, direction)}\n") }
+  design
+}
+
 // An exhaustive search is too slow for a sheet of this size, so a way to fold it is found first.
 test "when marks are erased from a large design that passes, it's filled in again" {
   set_time_limit(120s)
@@ -113,14 +120,15 @@ test "when marks are erased from a large design that passes, it's filled in agai
 
     // Turning the paper over swaps every direction, so these aren't the ones that the solver
     // prefers.
-    var design = "sheet 12 12\n"
-    for id, crease in unmarked.creases {
+    var marks = List<Direction?>()
+    for direction in known.directions {
       is_erased = rng.below(10) < 5 + round % 5
-      mark = if is_erased { "?" } else if known.directions[id] == :mountain { "V" } else { "M" }
-      design.add("{mark} {unmarked.vertices[crease.from].at} {unmarked.vertices[crease.to].at}\n")
+      marks.push(
+        if is_erased { none } else if direction == :mountain { :valley } else { :mountain }
+      )
     }
 
-    split = mesh_of(design)
+    split = mesh_of(marked_with(unmarked, 12, marks))
     done = complete(split)
     expect done.troubles == []
     for id, vertex in split.vertices {
@@ -186,17 +194,6 @@ test "preferences change no trouble, and one only gives way if the model can't k
   }
 
   expect all_kept > 40 and gave_way > 400
-}
-
-// Spells out the design with just these directions.
-fn marked_with(split: Mesh, side: Int, directions: [Direction?]) -> Text {
-  var design = "sheet {side} {side}\n"
-  for id, crease in split.creases {
-    (from, to) = (split.vertices[crease.from].at, split.vertices[crease.to].at)
-    design.add("{directions[id]?.letter else "?"} {from} {to}\n")
-  }
-
-  design
 }
 
 // Here one refusal often fences off a region that later ones rely on. Marks use no pins or regions.

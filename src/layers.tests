@@ -4,10 +4,8 @@ import ./piling { Paper }
 import ./samples
 
 fn accepts(design: Str, order: Order) -> Bool {
-  found = analysis.analyze(design)
   var budget = Budget { steps: 1_000_000 }
-  Model.of(found.mesh, found.folded else panic("the angles are sound"))
-    .is_stacked_by(order, edit budget)
+  samples.model_of(design).is_stacked_by(order, edit budget)
 }
 
 fn order_by(face_count: Int, is_below: fn(Int, Int) -> Bool) -> Order {

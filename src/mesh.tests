@@ -1,12 +1,10 @@
 import random
 import ./pattern
-import ./samples { marks_by_step, step }
+import ./samples { marks_by_step, spelled, step }
 
 fn pieces_of(text: Str) -> List<Text> {
   mesh = split(pattern.parse(text))
-  mesh.creases.map(crease => {
-    "{crease.given?.letter else "?"} {mesh.vertices[crease.from].at} {mesh.vertices[crease.to].at}"
-  })
+  List.filled_by(mesh.creases.size, id => spelled(mesh, id, mesh.creases[id].given))
 }
 
 test "diagonals are split where they cross in the middle of a square" {

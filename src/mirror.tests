@@ -2,14 +2,11 @@ import random
 import ./grid { Point }
 import ./mesh
 import ./pattern
-import ./samples { step }
+import ./samples { spelled, step }
 
 fn mirrored_in(design: Str) -> List<Text> {
   split = mesh.split(pattern.parse(design))
-  directions(split).map((id, direction) => {
-    crease = split.creases[id]
-    "{direction.letter} {split.vertices[crease.from].at} {split.vertices[crease.to].at}"
-  })
+  directions(split).map((id, direction) => spelled(split, id, direction))
 }
 
 test "marks are mirrored both ways, on a sheet of odd width" {

@@ -1,5 +1,7 @@
-// A slow model of stacked paper, from the ticket's words. It knows nothing of shapes or folds. It
-// looks at each tile that paper lands on, and at what each layer does at that tile's three sides.
+// A slow model of stacked paper: each fold keeps its mark, no face passes through a fold, folds
+// that land on each other nest or lie apart, and two faces keep one order wherever they overlap. It
+// knows nothing of the program's shapes or folds. It looks at each tile that paper lands on, and at
+// what each layer does at that tile's three sides.
 import ./grid { Point }
 import ./samples { Drawn }
 import ./tiles { Tile }

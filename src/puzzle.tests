@@ -1,10 +1,8 @@
-import ./analysis
+import ./samples
 
 fn puzzle_of(design: Str, group: [Face]) -> Puzzle {
-  found = analysis.analyze(design)
   var budget = Budget { steps: 100_000_000 }
-  model = Model.of(found.mesh, found.folded else panic("the angles are sound"))
-  Puzzle(model, group, edit budget)
+  Puzzle(samples.model_of(design), group, edit budget)
 }
 
 test "each literal names its own two faces, in a pile that's deeper than a word is wide" {

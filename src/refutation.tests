@@ -1,10 +1,8 @@
-import ./analysis
+import ./samples
 
 fn accepts(design: Str, group: [Face], lemmas: [Lemma]) -> Bool {
-  found = analysis.analyze(design)
   var budget = Budget { steps: 1_000_000 }
-  model = Model.of(found.mesh, found.folded else panic("the angles are sound"))
-  refutes(model, group, lemmas, edit budget)
+  refutes(samples.model_of(design), group, lemmas, edit budget)
 }
 
 fn deduce(lower: Face, upper: Face, fault: Fault) -> Deduction {

@@ -1,8 +1,10 @@
-// Designs for the tests of several modules.
+// Designs and helpers for the tests of several modules.
 import random
 import ./analysis { Options }
 import ./grid { Point }
 import ./layers { Fact, Model }
+import ./mesh { Mesh }
+import ./pattern { Direction }
 
 // The step of one half square toward each heading.
 pub const steps = [(1, 0), (1, 1), (0, 1), (-1, 1), (-1, 0), (-1, -1), (0, -1), (1, -1)]
@@ -29,6 +31,13 @@ pub fn design_of(width: Int, height: Int, lines: [Written]) -> Text {
   }
 
   text
+}
+
+// Spells one of the mesh's creases as a design's line. It's kept apart from `wording.line_for`,
+// which it checks.
+pub fn spelled(split: Mesh, id: Size, direction: Direction?) -> Text {
+  crease = split.creases[id]
+  "{direction?.letter else "?"} {split.vertices[crease.from].at} {split.vertices[crease.to].at}"
 }
 
 // Reads back points that were printed with spaces between them.
@@ -156,6 +165,12 @@ pub fn small_design(edit rng: random.Rng) -> Drawn {
   marks = ["MV", "MV?", "MV????", "?"][rng.below(4)]
   sparseness = [2, 4, 8][rng.below(3)]
   cropped(width, height, sound_lines(edit rng, 6, marks, sparseness))
+}
+
+// Takes a design with sound angles.
+pub fn model_of(design: Str) -> Model {
+  found = analysis.analyze(design)
+  Model.of(found.mesh, found.folded else panic("the angles are sound"))
 }
 
 // Returns options that skip the layers, give up on them at once, or search them in full.

@@ -3,15 +3,10 @@ import ./analysis
 import ./grid { Point }
 import ./layers { Fact }
 import ./piling { Paper }
-import ./samples
+import ./samples { model_of }
 import ./shape { Shape }
 
 const plenty = 1_000_000_000
-
-fn model_of(design: Str) -> Model {
-  found = analysis.analyze(design)
-  Model.of(found.mesh, found.folded else panic("the angles are sound"))
-}
 
 test "the piles are the model's, and a group to blame has no face to spare" (seed: u32) {
   set_time_limit(120s)

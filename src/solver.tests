@@ -13,11 +13,10 @@ test "a group is stacked just when the model can stack it" {
   var rng = random.new(4), stacked = 0, collisions = 0
   for round in 0..600 {
     drawn = samples.small_design(edit rng)
-    found = analysis.analyze(drawn.text())
-    folded = found.folded else panic("the angles are sound")
+    folded = analysis.analyze(drawn.text()).folded else panic("the angles are sound")
     if not (4 <= folded.faces.size <= 12) { continue }
 
-    model = Model.of(found.mesh, folded)
+    model = samples.model_of(drawn.text())
     group = model.faces().filter(_ => round % 2 == 0 or rng.below(5) > 0)
     paper = Paper(drawn, folded.faces.map(face => face.outline))
     var budget = Budget { steps: 100_000_000 }
@@ -52,8 +51,7 @@ test "each answer for a partly marked map passes its check" {
       }
     }
 
-    found = analysis.analyze(design)
-    model = Model.of(found.mesh, found.folded else panic("the angles are sound"))
+    model = samples.model_of(design)
     var budget = Budget { steps: 1_000_000_000 }
     puzzle = Puzzle(model, model.faces(), edit budget)
     match solve(model, puzzle, edit budget) {
@@ -75,8 +73,7 @@ test "preferences change no answer, and one only gives way if the layers can't k
   set_time_limit(120s)
   var rng = random.new(8), kept_count = 0, gave_way = 0, collisions = 0
   for _ in 0..300 {
-    found = analysis.analyze(samples.small_design(edit rng).text())
-    model = Model.of(found.mesh, found.folded else panic("the angles are sound"))
+    model = samples.model_of(samples.small_design(edit rng).text())
     preferred = samples.preferences(edit rng, model)
     var budget = Budget { steps: 1_000_000_000 }
     puzzle = Puzzle(model, model.faces(), edit budget)
@@ -105,8 +102,7 @@ test "an order with one more fact is found just when marking it and the kept one
   set_time_limit(120s)
   var rng = random.new(14), improved = 0, refused = 0
   for _ in 0..500 {
-    found = analysis.analyze(samples.small_design(edit rng).text())
-    model = Model.of(found.mesh, found.folded else panic("the angles are sound"))
+    model = samples.model_of(samples.small_design(edit rng).text())
     wanted = samples.preferences(edit rng, model)
     var budget = Budget { steps: 1_000_000_000 }
     puzzle = Puzzle(model, model.faces(), edit budget)

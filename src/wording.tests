@@ -23,10 +23,9 @@ test "giving up is followed by the warning, and nothing is filled in or piled" {
 fn turned_over_in(found: Analysis) -> List<Text> {
   var pieces = List<Text>()
   asked = mirror.directions(found.mesh)
-  for id, crease in found.mesh.creases {
-    if asked.has(id) and found.directions[id] != asked.get(id) {
-      (from, to) = (found.mesh.vertices[crease.from].at, found.mesh.vertices[crease.to].at)
-      pieces.push("{found.directions[id]?.letter else "?"} {from} {to}")
+  for id, direction in found.directions {
+    if asked.has(id) and direction != asked.get(id) {
+      pieces.push(samples.spelled(found.mesh, id, direction))
     }
   }
 
