@@ -1,13 +1,7 @@
 #!/bin/sh
 # Runs the built program, $PROGRAM, with --layers on large designs. It starts in an empty folder.
 set -eu
-
-# Runs a command on a design, saves what it prints in the files out and err, and checks its code.
-expect_exit() {
-  code=0
-  "$PROGRAM" "$2" --layers "$3" > out 2> err || code=$?
-  [ "$code" = "$1" ] || { echo "$2 $3: expected exit code $1, but got $code: $(cat err)"; exit 1; }
-}
+. "$(dirname "$0")/helpers.sh"
 
 # Prints an unmarked grid of n by n squares, which all land in one pile.
 map() {
@@ -34,12 +28,12 @@ map_with_rim() {
 
 # An unmarked pile of 900 is stacked, and so is the marked design that it becomes.
 map 30 > unmarked
-expect_exit 0 complete unmarked
+expect_exit 0 complete --layers unmarked
 mv out marked
-expect_exit 0 faces marked
+expect_exit 0 faces --layers marked
 [ "$(grep -c '^pile' out)" -eq 1 ]
 [ "$(tail -n 1 out | wc -w)" -eq 901 ]
-expect_exit 0 draw marked
+expect_exit 0 draw --layers marked
 
 # A long pleat with one slip, where only three faces are to blame.
 awk 'BEGIN {
@@ -49,39 +43,29 @@ awk 'BEGIN {
     printf "%s %d,0 %d,1\n", (i % 2 == 1) != (i > 501) ? "V" : "M", x, x
   }
 }' > slip
-expect_exit 1 check slip
+expect_exit 1 check --layers slip
 [ "$(grep '^Face ' out | cut -d : -f 1 | tr '\n' ' ')" = 'Face 501 Face 502 Face 503 ' ]
-
-# A pile of 1,001 whose left half is pleated gets the same pleats on its right.
-awk 'BEGIN {
-  print "sheet 1001 1"
-  for (x = 1; x <= 1000; x++) printf "%s %d,0 %d,1\n", (x > 500 ? "?" : x % 2 ? "M" : "V"), x, x
-}' > half
-"$PROGRAM" complete --layers --mirror half > out 2> err
-[ "$(tail -n 500 out)" = "$(awk 'BEGIN {
-  for (x = 501; x <= 1000; x++) printf "%s %d,0 %d,1\n", x % 2 ? "V" : "M", x, x
-}')" ]
 
 # This takes a long search, and every run comes to the same answer.
 map_with_rim 12 2 > rim
-expect_exit 0 complete rim
+expect_exit 0 complete --layers rim
 mv out completed
-expect_exit 0 complete rim
+expect_exit 0 complete --layers rim
 cmp out completed
-expect_exit 0 check completed
+expect_exit 0 check --layers completed
 
 # A pile of 40,000 has too many pairs to start on.
 gave_up='The search for an order of the layers gave up.'
 warning="Passing the local tests doesn't prove that the layers can't collide."
 map 200 > deep
-expect_exit 4 check deep
+expect_exit 4 check --layers deep
 [ "$(tail -n 2 out)" = "$(printf '%s\n%s' "$gave_up" "$warning")" ]
 for command in faces draw complete; do
-  expect_exit 4 $command deep
+  expect_exit 4 $command --layers deep
   [ "$(cat err)" = "creases: Every meeting passes the local tests. $gave_up $warning" ]
 done
 cmp out deep
 
 # This one uses up all the work in the search itself.
 map_with_rim 24 1 > hard
-expect_exit 4 check hard
+expect_exit 4 check --layers hard

@@ -1,8 +1,43 @@
 #!/bin/sh
-# Runs the built program, $PROGRAM, with --mirror on large designs whose mirrored directions often
-# can't all stay. It starts in an empty folder.
+# Runs the built program, $PROGRAM, with --mirror on large designs. It starts in an empty folder.
 set -eu
+. "$(dirname "$0")/helpers.sh"
 
+# The same grid is marked in two ways below, with directions that pass together.
+full_grid 200 > dense
+expect_exit 0 complete dense
+mv out completed
+
+# With its left half marked, the rest is filled in.
+{ cat dense; awk -F '[ ,]' '/^[MV]/ && $2 <= 100 && $4 <= 100' completed; } > half
+expect_exit 0 check --mirror half
+expect_line 'Creases   239600 (119900 supplied, 119700 filled in, 0 left unmarked)'
+
+# Marks that are scattered over both halves clash with their images all over the sheet.
+{ cat dense; awk '/^[MV]/ { seed = (seed * 75 + 74) % 65537; if (seed % 10 < 3) print }' completed; } \
+  > scattered
+expect_exit 0 complete --mirror scattered
+mv out mirrored
+expect_exit 0 check mirrored
+expect_line 'Creases   239600 (239600 supplied, 0 filled in, 0 left unmarked)'
+
+# A mark at one end of the largest sheet is mirrored at the other.
+side=1000000000
+printf 'sheet %s %s\nM 0,1 1,0\n? %s,0 %s,1\n' $side $side $((side - 1)) $side > corners
+expect_exit 0 complete --mirror corners
+expect_line 'M 999999999,0 1000000000,1'
+
+# A pile of 1,001 whose left half is pleated gets the same pleats on its right.
+awk 'BEGIN {
+  print "sheet 1001 1"
+  for (x = 1; x <= 1000; x++) printf "%s %d,0 %d,1\n", (x > 500 ? "?" : x % 2 ? "M" : "V"), x, x
+}' > half
+expect_exit 0 complete --layers --mirror half
+[ "$(tail -n 500 out)" = "$(awk 'BEGIN {
+  for (x = 501; x <= 1000; x++) printf "%s %d,0 %d,1\n", x % 2 ? "V" : "M", x, x
+}')" ]
+
+# In these tessellations, the mirrored directions often can't all stay.
 n=256
 
 waterbomb() {
@@ -46,7 +81,7 @@ mirror_where() {
   awk -F '[ ,]' -v n=$n "{ a = \$2; b = \$4 } !/^[MV]/ || ($1)" full > marked
   (ulimit -t 10; "$PROGRAM" complete --mirror marked > mirrored 2> err) ||
     { echo "$pattern, marked where $1: too slow, or failed: $(cat err)"; exit 1; }
-  "$PROGRAM" check mirrored > out
+  expect_exit 0 check mirrored
   grep -q ' 0 filled in, 0 left unmarked' out
 }
 
@@ -68,6 +103,6 @@ awk -v w=48005 'BEGIN {
     printf "? %d,0 %d,1\n? %d,0 %d,1\n", w - x, w - x, w - x - 1, w - x - 1
   }
 }' > long
-"$PROGRAM" complete --layers --mirror long > out 2> err
+expect_exit 0 complete --layers --mirror long
 grep -q '^creases: 12,000 mirrored directions gave way. The work ran out, .* can be stacked' err
 [ "$(grep -c ' # gave way$' out)" -eq 12000 ]
