@@ -15,6 +15,11 @@ type Node {
   is_pinned: Bool = false,
   // No search leaves its region, since an edge between two regions can never be paired.
   region: u32 = 0,
+  visit: Visit = Visit {},
+}
+
+// What a search notes about a node. This is the only part of the node that's wiped afterward.
+type Visit {
   label: Label = :unseen,
   // The next node toward the root, on a path that leaves this one by an unpaired edge.
   parent: NodeId? = none,
@@ -23,14 +28,12 @@ type Node {
   is_on_walk: Bool = false,
 }
 
-// `outer` and `inner` list the nodes that the current search has given those labels.
-pub type Matching {
-  graph: Graph,
-  nodes: List<Node>,
-  outer: List<NodeId> = [],
-  inner: List<NodeId> = [],
-  last_region: u32 = 0,
-}
+// The nodes that a search has given each label.
+data Tree { outer: List<NodeId> = [], inner: List<NodeId> = [] }
+
+fn Tree.nodes(self) -> List<NodeId> { @outer + @inner }
+
+pub type Matching { graph: Graph, nodes: List<Node>, tree: Tree = Tree {}, last_region: u32 = 0 }
 
 // The graph has to have each edge in both directions.
 pub fn Matching.new(take graph: Graph) -> Matching {
@@ -79,7 +82,7 @@ pub fn Matching.pin_if_possible(edit self, a: NodeId, b: NodeId, are_paired: Boo
   // A stuck tree is just one mate short. If only one of the pin's ends can be that mate, then the
   // tree's nodes and that end always pair up among themselves. Making them a region saves later
   // pins from searching the same nodes again, which would take minutes on a large sheet.
-  tree = stuck.outer + stuck.inner
+  tree = stuck.nodes()
   ends = [a, b].filter(end => {
     not tree.has(end) and @graph.successors(end).any(neighbor => stuck.outer.has(neighbor))
   })
@@ -107,32 +110,21 @@ fn Matching.is_barred(self, node: NodeId, neighbor: NodeId) -> Bool {
 // Gives `root` a mate if it needs one, and takes none from a node that needs one. If that can't be
 // done, it returns nodes that can't all be satisfied, whatever the others do.
 pub fn Matching.satisfy(edit self, root: NodeId) -> List<NodeId>? {
-  if not @needs_mate(root) { return none }
-
-  to_blame = if @search(root, @nodes.size) is :stuck { some(@outer + @inner) } else { none }
-  @clear_tree()
-  to_blame
+  stuck = try @satisfy_within(root, @nodes.size)
+  stuck.nodes()
 }
 
 // Satisfies all the nodes that it can, and returns whether that was all of them.
 pub fn Matching.satisfy_all(edit self) -> Bool {
-  var stuck = List<NodeId>()
+  // No later path can pass through a stuck tree, so its labels stay, and turn searches away.
+  var stuck = List<Tree>()
   for root in 0..@nodes.size {
-    if not @needs_mate(u32(root)) { continue }
-
-    // No later path can pass through a stuck tree, so its labels stay, and turn searches away.
-    if @search(u32(root), @nodes.size) is :stuck {
-      stuck.append(replace(edit @outer, []) + replace(edit @inner, []))
-    }
-
-    @clear_tree()
+    if @stuck_tree(u32(root), @nodes.size) is some(tree) { stuck.push(tree) }
   }
 
-  @clear_labels(stuck)
+  for tree in stuck { tree.wipe(edit @nodes) }
   stuck.is_empty()
 }
-
-data Tree { outer: List<NodeId>, inner: List<NodeId> }
 
 // Satisfies a few nodes, or returns the tree of the first that's stuck. They take turns to search
 // ever farther, since one is often stuck close by while another could roam the whole graph.
@@ -141,15 +133,29 @@ fn Matching.satisfy_by_turns(edit self, roots: [NodeId]) -> Tree? {
   while roots.any(root => @needs_mate(root)) {
     reach *= 4
     for root in roots {
-      if not @needs_mate(root) { continue }
-
-      is_stuck = @search(root, reach) is :stuck
-      stuck = if is_stuck { some(Tree { outer: @outer, inner: @inner }) } else { none }
-      @clear_tree()
-      if is_stuck { return stuck }
+      if @satisfy_within(root, reach) is some(stuck) { return stuck }
     }
   }
 
+  none
+}
+
+// Like `stuck_tree`, but it leaves no labels behind.
+fn Matching.satisfy_within(edit self, root: NodeId, reach: Int) -> Tree? {
+  stuck = try @stuck_tree(root, reach)
+  stuck.wipe(edit @nodes)
+  stuck
+}
+
+// Searches for a mate if `root` needs one. If the search is stuck within `reach`, it returns the
+// tree, which still has its labels. Any other tree is wiped.
+fn Matching.stuck_tree(edit self, root: NodeId, reach: Int) -> Tree? {
+  if not @needs_mate(root) { return none }
+  if @search(root, reach) is :stuck { return replace(edit @tree, Tree {}) }
+
+  @tree.wipe(edit @nodes)
+  @tree.outer.clear()
+  @tree.inner.clear()
   none
 }
 
@@ -157,18 +163,10 @@ fn Matching.needs_mate(self, node: NodeId) -> Bool {
   @nodes[node].mate is none and not @nodes[node].is_optional
 }
 
-// Only the tree is cleared, so that a short search is cheap in a large graph.
-fn Matching.clear_tree(edit self) {
-  @clear_labels(@outer + @inner)
-  @outer.clear()
-  @inner.clear()
-}
-
-fn Matching.clear_labels(edit self, labeled: [NodeId]) {
-  for node in labeled {
-    Node { mate, is_optional, is_pinned, region, .. } = @nodes[node]
-    @nodes[node] = Node { mate, is_optional, is_pinned, region }
-  }
+// Only the tree's visits are wiped, so that a short search is cheap in a large graph.
+fn Tree.wipe(self, edit nodes: [Node]) {
+  for node in @outer { nodes[node].visit = Visit {} }
+  for node in @inner { nodes[node].visit = Visit {} }
 }
 
 type Outcome = paired | stuck | unfinished
@@ -177,10 +175,10 @@ type Outcome = paired | stuck | unfinished
 fn Matching.search(edit self, root: NodeId, reach: Int) -> Outcome {
   @make_outer(root)
   var next = 0
-  while next < @outer.size {
+  while next < @tree.outer.size {
     if next == reach { return :unfinished }
 
-    node = @outer[next]
+    node = @tree.outer[next]
     next += 1
     if @nodes[node].is_optional {
       @flip_path(@nodes[node].mate.take())
@@ -191,13 +189,13 @@ fn Matching.search(edit self, root: NodeId, reach: Int) -> Outcome {
       neighbor = @graph.successors(node)[edge]
       if @is_barred(node, neighbor) { continue }
 
-      match @nodes[neighbor].label {
+      match @nodes[neighbor].visit.label {
         :inner => {}
         :outer => @close_blossom(node, neighbor)
         :unseen => {
-          @nodes[neighbor].label = :inner
-          @nodes[neighbor].parent = node
-          @inner.push(neighbor)
+          @nodes[neighbor].visit.label = :inner
+          @nodes[neighbor].visit.parent = node
+          @tree.inner.push(neighbor)
           mate = @nodes[neighbor].mate else {
             @flip_path(neighbor)
             return :paired
@@ -213,8 +211,8 @@ fn Matching.search(edit self, root: NodeId, reach: Int) -> Outcome {
 }
 
 fn Matching.make_outer(edit self, node: NodeId) {
-  @nodes[node].label = :outer
-  @outer.push(node)
+  @nodes[node].visit.label = :outer
+  @tree.outer.push(node)
 }
 
 // Swaps the paired and the unpaired edges on the path from `end` to the root.
@@ -228,15 +226,15 @@ fn Matching.flip_path(edit self, end: NodeId?) {
 }
 
 fn Matching.parent_of(self, node: NodeId) -> NodeId {
-  @nodes[node].parent else panic("a path in the tree goes on to the root")
+  @nodes[node].visit.parent else panic("a path in the tree goes on to the root")
 }
 
 // Returns the base of the largest blossom around the node, and shortens the links to it.
 fn Matching.base_of(edit self, node: NodeId) -> NodeId {
   var base = node, at = node
-  while @nodes[base].blossom is some(next) { base = next }
-  while @nodes[at].blossom is some(next) {
-    @nodes[at].blossom = base
+  while @nodes[base].visit.blossom is some(next) { base = next }
+  while @nodes[at].visit.blossom is some(next) {
+    @nodes[at].visit.blossom = base
     at = next
   }
 
@@ -258,12 +256,12 @@ fn Matching.common_base(edit self, a: NodeId, b: NodeId) -> NodeId {
   loop {
     if walker is some(node) {
       base = @base_of(node)
-      if @nodes[base].is_on_walk {
-        for passed in walked { @nodes[passed].is_on_walk = false }
+      if @nodes[base].visit.is_on_walk {
+        for passed in walked { @nodes[passed].visit.is_on_walk = false }
         return base
       }
 
-      @nodes[base].is_on_walk = true
+      @nodes[base].visit.is_on_walk = true
       walked.push(base)
       walker = @nodes[base].mate.map(mate => @parent_of(mate))
     }
@@ -278,10 +276,10 @@ fn Matching.absorb(edit self, start: NodeId, across: NodeId, base: NodeId) {
   var node = start, previous = across
   while @base_of(node) != base {
     mate = @nodes[node].mate else panic("only the root has no mate")
-    @nodes[node].parent = previous
-    if @nodes[mate].label is :inner { @make_outer(mate) }
+    @nodes[node].visit.parent = previous
+    if @nodes[mate].visit.label is :inner { @make_outer(mate) }
     for member in [node, mate] {
-      if @nodes[member].blossom is none { @nodes[member].blossom = base }
+      if @nodes[member].visit.blossom is none { @nodes[member].visit.blossom = base }
     }
 
     previous = mate
