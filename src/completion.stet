@@ -41,14 +41,14 @@ pub fn complete(mesh: Mesh, preferred: Map<Size, Direction> = Map()) -> Completi
 
   given = mesh.creases.map(crease => crease.given)
   var troubles = meetings.find_troubles(mesh, given)
-  var solver = Solver(mesh, given, troubled_vertices(mesh, troubles))
-  troubles.append(solver.solve())
+  var chooser = Chooser(mesh, given, troubled_vertices(mesh, troubles))
+  troubles.append(chooser.solve())
 
   // The trouble was found from the marks alone, so all the other meetings can pass together.
   is_troubled = troubled_vertices(mesh, troubles)
   if not preferred.is_empty() {
-    solver = Solver(mesh, given, is_troubled)
-    solver.solve_preferring(preferred)
+    chooser = Chooser(mesh, given, is_troubled)
+    chooser.solve_preferring(preferred)
   }
 
   directions = List.filled_by(mesh.creases.size, id => {
@@ -57,7 +57,7 @@ pub fn complete(mesh: Mesh, preferred: Map<Size, Direction> = Map()) -> Completi
         or (is_stranded(mesh, is_troubled, crease) and not preferred.has(id)) {
       crease.given
     } else {
-      some(solver.direction_of(id))
+      some(chooser.direction_of(id))
     }
   })
 
@@ -94,7 +94,7 @@ fn is_stranded(mesh: Mesh, is_troubled: [Bool], crease: Crease) -> Bool {
   ends.any(end => is_troubled[end]) and not ends.any(end => must_pass(mesh, is_troubled, end))
 }
 
-// The solver only proposes directions, and the local test has the last word.
+// The chooser only proposes directions, and the local test has the last word.
 pub fn the_rest_pass(mesh: Mesh, directions: [Direction?], is_troubled: [Bool]) -> Bool {
   claim if result and is_troubled.size == mesh.vertices.size {
     every id, vertex in mesh.vertices {
@@ -115,10 +115,11 @@ pub fn the_rest_pass(mesh: Mesh, directions: [Direction?], is_troubled: [Bool]) 
 // An unmarked crease has a port at each end, and it's a mountain if those are paired together.
 data Ports { from: NodeId? = none, to: NodeId? = none }
 
-// The nodes of vertex v are those from `starts[v]` up to `starts[v + 1]`.
-type Solver { pairs: Matching, starts: List<Size>, ports: List<Ports> }
+// Chooses directions by pairing nodes. Those of vertex v are those from `starts[v]` up to
+// `starts[v + 1]`.
+type Chooser { pairs: Matching, starts: List<Size>, ports: List<Ports> }
 
-fn Solver.new(mesh: Mesh, given: [Direction?], is_troubled: [Bool]) -> Solver {
+fn Chooser.new(mesh: Mesh, given: [Direction?], is_troubled: [Bool]) -> Chooser {
   var wiring = Wiring(), starts: List<Size> = [0]
   var ports = List.filled(mesh.creases.size, Ports {})
   for vertex in 0..mesh.vertices.size {
@@ -151,12 +152,12 @@ fn Solver.new(mesh: Mesh, given: [Direction?], is_troubled: [Bool]) -> Solver {
   node_count = wiring.node_count
   var pairs = Matching(wiring.into_graph())
   for node in first_free_end..node_count { pairs.make_optional(u32(node)) }
-  Solver { pairs, starts, ports }
+  Chooser { pairs, starts, ports }
 }
 
 // Returns the groups of meetings that can't all pass. Each group is let off once it's found, so it
 // isn't blamed again, and doesn't constrain the others.
-fn Solver.solve(edit self) -> List<Trouble> {
+fn Chooser.solve(edit self) -> List<Trouble> {
   var conflicts = List<Trouble>()
   for root in 0..@starts[@starts.size - 1] {
     blamed = @pairs.satisfy(u32(root)) else continue
@@ -175,7 +176,7 @@ fn Solver.solve(edit self) -> List<Trouble> {
 
 // The meetings have to be able to pass together. A preferred direction only gives way if it can't
 // stay beside those that do.
-fn Solver.solve_preferring(edit self, preferred: Map<Size, Direction>) {
+fn Chooser.solve_preferring(edit self, preferred: Map<Size, Direction>) {
   for id, direction in preferred { @pin(id, direction) }
   if @pairs.satisfy_all() { return }
 
@@ -200,23 +201,23 @@ fn Solver.solve_preferring(edit self, preferred: Map<Size, Direction>) {
 }
 
 // Holds an unmarked crease to a direction.
-fn Solver.pin(edit self, id: Size, direction: Direction) {
+fn Chooser.pin(edit self, id: Size, direction: Direction) {
   (from, to) = @ports_of(id)
   _ = @pairs.pin(from, to, direction is :mountain)
 }
 
-fn Solver.unpin(edit self, id: Size) {
+fn Chooser.unpin(edit self, id: Size) {
   (from, to) = @ports_of(id)
   @pairs.unpin(from, to)
 }
 
 // Takes an unmarked crease. If nothing constrains it, it's a valley.
-fn Solver.direction_of(self, id: Size) -> Direction {
+fn Chooser.direction_of(self, id: Size) -> Direction {
   (from, to) = @ports_of(id)
   if @pairs.mate(from) == to { :mountain } else { :valley }
 }
 
-fn Solver.ports_of(self, id: Size) -> (NodeId, NodeId) {
+fn Chooser.ports_of(self, id: Size) -> (NodeId, NodeId) {
   Ports { from: some(from), to: some(to) } = @ports[id] else panic("an unmarked crease has ports")
   (from, to)
 }

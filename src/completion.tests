@@ -118,7 +118,7 @@ test "when marks are erased from a large design that passes, it's filled in agai
     known = complete(unmarked)
     if not known.troubles.is_empty() { continue }
 
-    // Turning the paper over swaps every direction, so these aren't the ones that the solver
+    // Turning the paper over swaps every direction, so these aren't the ones that the chooser
     // prefers.
     var marks = List<Direction?>()
     for direction in known.directions {
