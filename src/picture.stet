@@ -5,7 +5,7 @@ import ./cells { Cell }
 import ./folding { Folded }
 import ./grid { Point, in_squares }
 import ./overhead
-import ./pattern { Direction }
+import ./pattern { Direction, Sheet }
 import ./shape { Shape }
 import ./silhouette { Silhouette }
 import ./wording
@@ -17,12 +17,20 @@ const sheet_panel_left = 40.0
 const folded_panel_left = 580.0
 const smallest_ruled_square = 8.0
 const thinnest_line = 0.3
+const thickest_line = 2.5
 const longest_dash = 6.0
 const digit_width = 7
 const digit_height = 10
 
+// Of n creases that are spread evenly, about √n lie side by side. They share this many pixels.
+const shared_width = 60.0
+
+// Two such dashes and the gap between them fill a piece.
+const dash_per_length = 0.4
+
 const front_color = "#f3dfae"
 const back_color = "#6fa596"
+const edge_color = "#4a3b1c"
 const blame_color = "#dcc6f2"
 
 // Maps a box on the grid to the middle of a panel. `scale` is the pixels in half a square.
@@ -94,44 +102,66 @@ fn draw_sheet(analysis: Analysis) -> Html {
   mesh = analysis.mesh
   sheet = mesh.sheet
   view = View.fitting(Point { x: 0, y: 0 }, sheet.width, sheet.height, sheet_panel_left)
-
-  var rules = List<Html>()
-  if 2.0 * view.scale >= smallest_ruled_square {
-    for x in 2..sheet.width by 2 {
-      rules.push(draw_rule(view, Point { x, y: 0 }, Point { x, y: sheet.height }))
-    }
-
-    for y in 2..sheet.height by 2 {
-      rules.push(draw_rule(view, Point { x: 0, y }, Point { x: sheet.width, y }))
-    }
-  }
-
-  // Lines get thinner as a design gets busier, so that they don't run together.
-  var line_width = 60.0 / F64(mesh.creases.size + 1).sqrt(), creases = List<Html>()
-  for id, crease in mesh.creases {
-    (from, to) = (mesh.vertices[crease.from].at, mesh.vertices[crease.to].at)
-    direction = analysis.directions[id]
-    var dash: F64? = none
-    if crease.given is none and direction is not none {
-      // A short piece is two dashes and a gap, which the creases at its ends mustn't cover.
-      length = view.drawn_length(from, to)
-      dash = min(0.4 * length, longest_dash)
-      if length > thinnest_line { line_width = min(line_width, length / 2.0) }
-    }
-
-    creases.push(draw_crease(view.points([from, to]), direction, dash))
-  }
-
-  line_width = line_width.clamp(thinnest_line, 2.5)
+  dashed = List.filled_by(mesh.creases.size, id => dashed_length(analysis, view, id))
+  creases = draw_creases(analysis, view, dashed)
   size = "{in_squares(sheet.width)} by {in_squares(sheet.height)}"
   """
     <text x="280" y="40" text-anchor="middle" font-size="18">Sheet, {size}</text>
     <polygon points="{view.points(sheet.corners())}" fill="#fffbf0"/>{draw_blame(analysis, view)}
-    <g stroke="#e6dfcc">{rules}</g>
+    <g stroke="#e6dfcc">{draw_grid(sheet, view)}</g>
     <polygon points="{view.points(sheet.corners())}" fill="none" stroke="#222" stroke-width="1.5"/>
-    <g stroke-width="{pixels(line_width)}">{creases}</g>{draw_numbers(analysis, view)}
+    <g stroke-width="{pixels(line_width(dashed))}">{creases}</g>{draw_numbers(analysis, view)}
     {draw_marks(analysis, view, vertex => mesh.vertices[vertex].at)}
     """
+}
+
+fn draw_grid(sheet: Sheet, view: View) -> List<Html> {
+  if 2.0 * view.scale < smallest_ruled_square { return [] }
+
+  var rules = List<Html>()
+  for x in 2..sheet.width by 2 {
+    rules.push(draw_line(view, Point { x, y: 0 }, Point { x, y: sheet.height }))
+  }
+
+  for y in 2..sheet.height by 2 {
+    rules.push(draw_line(view, Point { x: 0, y }, Point { x: sheet.width, y }))
+  }
+
+  rules
+}
+
+fn draw_creases(analysis: Analysis, view: View, dashed_lengths: [F64?]) -> List<Html> {
+  mesh = analysis.mesh
+  var creases = List<Html>()
+  for id, crease in mesh.creases {
+    ends = view.points([mesh.vertices[crease.from].at, mesh.vertices[crease.to].at])
+    creases.push(draw_crease(ends, analysis.directions[id], dashed_lengths[id].map(dash_for)))
+  }
+
+  creases
+}
+
+// Just the pieces that were filled in are dashed, so this is none for any other.
+fn dashed_length(analysis: Analysis, view: View, id: Size) -> F64? {
+  mesh = analysis.mesh
+  crease = mesh.creases[id]
+  if crease.given is not none or analysis.directions[id] is none { return none }
+  view.drawn_length(mesh.vertices[crease.from].at, mesh.vertices[crease.to].at)
+}
+
+// A short piece is two dashes and a gap.
+fn dash_for(length: F64) -> F64 { min(dash_per_length * length, longest_dash) }
+
+// Lines get thinner as a design gets busier, so that they don't run together. Nor may the creases
+// at a short piece's ends cover its gap, unless even the thinnest would.
+fn line_width(dashed_lengths: [F64?]) -> F64 {
+  crease_count = dashed_lengths.size
+  var width = shared_width / F64(crease_count + 1).sqrt()
+  for dashed in dashed_lengths {
+    if dashed is some(length) and length > thinnest_line { width = min(width, length / 2.0) }
+  }
+
+  width.clamp(thinnest_line, thickest_line)
 }
 
 fn draw_blame(analysis: Analysis, view: View) -> Html {
@@ -161,7 +191,7 @@ fn place_for(label: Str, view: View, outline: [Point]) -> Point? {
   Point { x: corners.sum(at => at.x) / corners.size, y: corners.sum(at => at.y) / corners.size }
 }
 
-fn draw_rule(view: View, from: Point, to: Point) -> Html {
+fn draw_line(view: View, from: Point, to: Point) -> Html {
   "<polyline points='{view.points([from, to])}'/>\n"
 }
 
@@ -197,9 +227,9 @@ fn draw_polygon(view: View, corners: [Point]) -> Html {
 fn draw_silhouette(view: View, paper: Silhouette) -> Html {
   shapes = paper.shapes.map(shape => draw_polygon(view, shape))
   """
-    <g fill="#f3dfae" stroke="#4a3b1c" stroke-width="4">{shapes}</g>
-    <g fill="#f3dfae">{shapes}</g>
-    <g fill="#b9821f" fill-opacity="0.12" stroke="#4a3b1c" stroke-opacity="0.35">{shapes}</g>
+    <g fill="{front_color}" stroke="{edge_color}" stroke-width="4">{shapes}</g>
+    <g fill="{front_color}">{shapes}</g>
+    <g fill="#b9821f" fill-opacity="0.12" stroke="{edge_color}" stroke-opacity="0.35">{shapes}</g>
     """
 }
 
@@ -212,11 +242,11 @@ fn draw_from_above(view: View, folded: Folded, piled: [Cell]) -> Html {
     showing.push(draw_polygon(view, cell.shape.corners()))
   }
 
-  edges = overhead.edges(piled).map(((from, to)) => draw_rule(view, from, to))
+  edges = overhead.edges(piled).map(((from, to)) => draw_line(view, from, to))
   """
     <g fill="{front_color}" stroke="{front_color}">{fronts}</g>
     <g fill="{back_color}" stroke="{back_color}">{backs}</g>
-    <g stroke="#4a3b1c" stroke-width="1.5" stroke-linecap="round">{edges}</g>
+    <g stroke="{edge_color}" stroke-width="1.5" stroke-linecap="round">{edges}</g>
     """
 }
 
@@ -244,7 +274,7 @@ fn draw_mark(x: Str, y: Str, title: Str) -> Html {
 
 fn draw_legend() -> Html {
   """
-    <g stroke-width="2.5">
+    <g stroke-width="{pixels(thickest_line)}">
     {draw_crease("40,580 70,580", :mountain)}<text x="78" y="585">mountain</text>
     {draw_crease("170,580 200,580", :valley)}<text x="208" y="585">valley</text>
     {draw_crease("280,576 313,576", :mountain, longest_dash)}
@@ -269,7 +299,7 @@ fn draw_layers_legend(analysis: Analysis) -> List<Html> {
 fn draw_swatch(x: Int, color: Str, label: Str) -> Html {
   """
 
-    <rect x="{x}" y="572" width="24" height="16" fill="{color}" stroke="#4a3b1c"/>
+    <rect x="{x}" y="572" width="24" height="16" fill="{color}" stroke="{edge_color}"/>
     <text x="{x + 32}" y="585">{label}</text>
     """
 }
