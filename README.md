@@ -1,199 +1,146 @@
 # Crease Pattern Checker
 
-`creases` checks a paper folding design that's drawn on a grid. It splits the creases where they
-cross, tests whether the paper around each meeting can fold flat, fills in missing fold directions,
-and works out where each face lands. Those tests look at one point at a time, so **passing them
-doesn't prove that the layers can't collide.** To find that out, add `--layers`.
+`creases` is a command for paper folders who design on a grid. You give it your creases, and mark as
+many as you like as mountains or valleys. It tests whether the paper around each meeting of creases
+can fold flat, fills in the directions that you left out, and works out where each face lands.
 
-## Running it
-Build it with `stet build`, which writes tmp/main.
+These local tests look at one point at a time, so **passing them doesn't prove that the layers can't
+collide.** To find that out, add `--layers`.
 
-    tmp/main check designs/trapped.txt          # the troublesome points, and the silhouette
-    tmp/main complete designs/waterbomb.txt     # the design, with its missing directions added
-    tmp/main faces designs/waterbomb.txt        # each face's side, corners and folded corners
-    tmp/main draw designs/windmill.txt > tmp/windmill.svg
+## Completing a design
+Run these commands from the project's folder. They build the program, write a design, and complete it.
 
-A file of `-` is standard input. The exit code is 0 if every meeting passes, 1 if there's trouble or
-a collision, 2 if the input can't be used, 3 if output was lost, and 4 if `--layers` gave up. A
-closed pipe, as with `| head`, gives 141.
+```sh
+stet build
+cat > tmp/design.txt <<'END'
+sheet 4 4
+M 0,0 4,4    # a mountain, from the top left corner to the bottom right
+M 0,4 4,0
+V 0,2 2,2    # a valley
+? 2,2 4,2    # unmarked
+END
+tmp/main complete tmp/design.txt > tmp/completed.txt
+```
 
-A design gives the sheet's width and height in squares, and then a crease on each line:
+The program prints a summary on standard error, which says that every meeting passes. The file
+tmp/completed.txt then has your text as you wrote it, followed by the missing direction:
 
-    sheet 4 4
-    M 0,0 4,4    # a mountain, from the top left corner to the bottom right
-    M 0,4 4,0
-    V 0,2 2,2    # a valley
-    ? 2,2 4,2    # unmarked
+```text
+sheet 4 4
+M 0,0 4,4    # a mountain, from the top left corner to the bottom right
+M 0,4 4,0
+V 0,2 2,2    # a valley
+? 2,2 4,2    # unmarked
 
-A crease follows a line of the grid, or runs at 45°. It ends at corners of squares, or at centers
-such as `1.5,2.5`. `check` draws that design, and would put an X where each troublesome point lands:
+# Filled in. Passing the local tests doesn't prove that the layers can't collide.
+V 2,2 4,2
+```
 
-    Sheet     4 by 4
-    Creases   6 (5 supplied, 1 filled in, 0 left unmarked)
-    Meetings  1
-    Faces     6
-    Folded    4 by 2
+A design gives the sheet's width and height in squares, and then a crease on each line. A crease has
+to follow a line of the grid or run at 45°. It ends at corners of squares, or at centers such as
+`1.5,2.5`. There are more designs to try in designs/.
 
-      ▀██████████████████████████████▀
-        ▀██████████████████████████▀
-          ▀██████████████████████▀
-            ▀██████████████████▀
-              ▀██████████████▀
-                ▀██████████▀
-                  ▀██████▀
-                    ▀██▀
+If some point can't fold flat, `check` says where and why. Mend that in your own file, and not in the
+completed one, where the directions that were filled in count as yours.
 
-    Every meeting passes the local tests.
-    Passing the local tests doesn't prove that the layers can't collide.
+## The commands
+Each command takes a design's file, or `-` for standard input.
 
-If some point's angles are wrong, there's no silhouette. `check` then only lists the troublesome
-points, and `draw` marks them on the unfolded sheet. Mend trouble in your own file, and not in what
-`complete` printed, where the directions that it chose count as yours.
+- `check` draws the folded silhouette in the terminal, with an X where each troublesome point lands,
+  and lists those points with their reasons.
+- `complete` prints the design with its missing directions added.
+- `faces` lists each face, with the side that's up, its corners, and where those land.
+- `draw` prints an SVG picture of the sheet and the silhouette, with the troublesome points marked.
 
-`complete` never alters your text. Above the directions that it adds, it puts a verdict comment:
-`# Filled in. ` and what it can say of the layers. If it adds none, and the last verdict comment in
-your file says something else, it adds `# Checked again. ` and this run's words. So the last such
-comment is always the one to go by.
+The last three also print the summary on standard error. Wrong directions don't affect where the faces
+land, but if some point's angles are wrong, there's no silhouette and no list of faces.
 
-A 128 by 128 grid with every line and diagonal unmarked takes about 0.1 s. One of 500 by 500, with
-1.5 million creases, takes 2.5 s and 1.2 GB.
+The exit code is 0 if every meeting passes, 1 if there's trouble or a collision, 2 if the input can't
+be used, 3 if output was lost, and 4 if `--layers` gave up. A closed pipe, as with `| head`, gives
+141.
 
 ## Stacking the layers
-    tmp/main faces --layers designs/windmill.txt
-
 With `--layers`, any command also searches for directions for the unmarked creases, together with an
-order of the layers. If the local tests find trouble, it changes nothing. Otherwise one of these
-verdicts replaces the warning about layers. Faces are numbered from 1, as `faces` lists them.
+order of the layers. If the local tests find trouble, the option changes nothing. Otherwise one of
+these verdicts replaces the warning about layers. Faces are numbered from 1, as `faces` lists them.
 
-| Exit | Verdict | What else you get |
-|-|-|-|
-| 0 | The layers can be stacked without colliding. | `complete` adds the directions that were found. `faces` lists each pile from the bottom up, as in `pile 1 2 3`. `draw` shows the model from above, colored by the side that shows. |
-| 1 | No order of the layers avoids a collision. | `check` lists a group of faces that collide even with the others cut away, and `draw` shades them. `complete` adds no direction. |
-| 4 | The search for an order of the layers gave up. | The warning follows, and `complete` adds no direction. |
+| Verdict | What else you get |
+|-|-|
+| The layers can be stacked without colliding. | `complete` adds the directions that were found. `faces` lists each pile from the bottom up, as in `pile 1 2 3`. `draw` shows the model from above, colored by the side that shows. |
+| No order of the layers avoids a collision. | `check` lists a group of faces that collide even with the others cut away, and `draw` shades them. `complete` adds no direction. |
+| The search for an order of the layers gave up. | The warning follows, and `complete` adds no direction. |
 
-**The search stops after 6 billion steps,** each about the work of comparing two faces. That takes up
-to about 30 s and 1 GB. Steps are counted and not timed, so every run gives the same answer.
-
-A marked design of 400 faces in one pile, or an unmarked one of 100, usually takes well under a
-second, however large the sheet. Deep piles with only some creases marked are the hardest, and 300
-such faces can use up the limit. So does any design with more than about 2,500 faces in a pile, or
-25,000 in all.
+When `complete` adds directions, it puts the verdict, or the warning, in a comment above them. If you
+run it again on that file, the last such comment is the one to go by.
 
 ## Marking one half
-    printf 'sheet 4 1\nM 1,0 1,1\n? 3,0 3,1\n' | tmp/main complete --mirror -    # adds M 3,0 3,1
+With `--mirror`, you only have to mark one half of a symmetric design. Each unmarked piece of a
+crease, from one meeting to the next, takes the direction that you marked on its image. On a sheet W
+wide, the image of x,y is W−x,y. This works with any command, and from either half to the other.
 
-With `--mirror`, any command fills in each unmarked piece of a crease, from one meeting to the next,
-with the direction that you marked on its image. On a sheet W wide, the image of x,y is W−x,y. It
-works from either half to the other, and with or without `--layers`.
+A mirrored direction gives way if it would make a point fail or, with `--layers`, make the layers
+collide. That happens to a straight crease that crosses a fold down the middle, since it has to change
+direction there. You're told of each one: `check` lists it, as in `Gave way: V 3,0 3,1`, `complete`
+ends its line with `# gave way`, and the summary begins with the count.
 
-- It's enough that your marks overlap a part of the image, but touching it at a point doesn't count.
-  If they overlap it with both directions, the piece takes neither.
-- The other pieces are filled in as usual, and needn't match their images. Nor need your marks.
-- A mirrored direction counts as filled in, and not as supplied.
-- **A mirrored direction gives way if it can't fold:** if it would make a point fail, or with
-  `--layers`, make the layers collide. The others stay. This happens to a straight crease that
-  crosses a fold down the middle, since it has to change direction there.
-- **You're told of each one that gives way.** `check` lists it before the verdict, with the direction
-  that it got, as in `Gave way: V 3,0 3,1`, and `complete` ends its line with `# gave way`. The
-  summary of `complete`, `faces` and `draw` begins with the count. If `--layers` finds no order, these
-  go by the directions from the local tests. Giving way changes no exit code.
+Without `--layers`, the mirrored directions may collide where the usual ones wouldn't.
 
-So the option never makes a point fail, and never leads `--layers` to report a collision. Without
-`--layers`, the mirrored directions may collide where the usual ones wouldn't.
+## Limits on size and work
+A side of the sheet can be up to 1,000,000,000 squares. A 128 by 128 grid with every line and diagonal
+unmarked takes about 0.1 s. One of 500 by 500, with 1.5 million creases, takes 2.5 s and 1.2 GB.
 
-With `--mirror`, a 256 by 256 waterbomb or Yoshimura tessellation takes about a second, even if
-thousands of directions give way. The slowest pattern of that size that was tried took 10 to 20 s,
-and so can a 500 by 500 grid.
+`--mirror` takes about a second on a 256 by 256 waterbomb or Yoshimura tessellation. The slowest
+pattern of that size that was tried took 10 to 20 s, and so can a 500 by 500 grid.
 
-**Wherever `--layers` alone finds an order, it finds one with `--mirror` too.** The mirrored directions
-are first tried together, for up to a tenth of the limit on work, which usually settles them. If it
-doesn't, the search finds an order without them, and then adds them one at a time, with what's left
-of the 6 billion steps. The search without them always gets the whole limit, so a run in which it
-needs nearly all of that can go over by the first tenth. If neither finds an order, it gives up.
+**`--layers` gives up after 6 billion steps,** each about the work of comparing two faces. That takes
+up to about 30 s and 1 GB. Steps are counted and not timed, so every run gives the same answer. A
+marked design of 400 faces in one pile, or an unmarked one of 100, usually takes well under a second,
+however large the sheet. But the search can give up on an unmarked box-pleated design of about 500
+faces, or on a deep pile of 300 with only some creases marked. It gives up on any design with more
+than about 2,500 faces in a pile, or 25,000 in all.
 
-**If the work runs out while they're being added,** you get an order that keeps those that were
-settled. The rest may give way, and the list or the count is then followed by `The work ran out, so
-more might have stayed.` That's the only time that one gives way without need.
+With both options, the mirrored directions get a head start, in which they're tried together for up to
+a tenth of the limit. If that fails, the search for an order without them still gets the whole limit,
+so the run can go a tenth over it. They're then added one at a time, with what's left of the 6 billion
+steps. If that isn't enough, the order keeps those that were settled, and you're told
+`The work ran out, so more might have stayed.` That's the only time that one gives way without need.
 
 ## How sure it is
-The proofs cover runs that give a verdict. That a valid design is accepted, and never stops at one
-of the checks below, is only tested. So is reading the options.
+The proofs cover the runs that give an answer, and are mostly about what the program finds. Unless a
+line below says otherwise, how that's printed or drawn is only tested.
 
-They're mostly about what the program finds, and not how it's shown. Unless a rule below says
-otherwise, what's printed or drawn is only tested. That includes the verdicts in `check`'s report and
-in the picture, the troublesome points and the blamed faces that they show, and the list of faces.
-
-**Proved**
-- Each crease is read with the mark and the ends that its line gives. Splitting and filling in never
-  change a supplied direction, lose no part of a crease, and make up no crease. Reading the file
-  and the sheet's size, and that a comment hides no crease, are only tested.
-- A mountain and a valley are only refused for overlapping if they do overlap.
-- `complete` prints your text unchanged, and adds a comment and the directions that it filled in.
-  None is left out, and no added line lies over a crease that you marked. If `--layers` finds no
-  order, it adds no direction.
-- Once they're split, creases only meet at their ends, and a point has just the creases that end
-  there.
-- A point inside the sheet that you marked fully is found to be trouble unless its mountains and
-  valleys differ by two.
+**These rules are proved.**
+- Each crease is read with the mark and the ends that its line gives. Splitting the creases and
+  filling them in never change a direction that you supplied, lose part of a crease, or make one up.
 - A crease is only left unmarked if it ends at a troublesome point.
-- The first face is held still. The paper is folded along every crease, and nowhere else, and each
-  crease lies on the outlines of the two faces that it joins. This needs the last check below.
-- A face is never stretched, and reflecting it over a crease leaves that crease in place.
-- A command exits with 0 just when no trouble was found and, with `--layers`, an order was found. It
-  exits with 4 just when the search gave up.
-- Unless `--layers` settled the layers, `check`'s report ends with the warning about them.
-- The other commands' summary ends with that warning too, or else with the answer that the search
-  found. That the summary reaches standard error is only tested.
-- An answer about the layers takes all your marks into account. A direction that was filled in is
-  never to blame for a collision.
-- `--mirror` adds no crease, moves no face, and changes no troublesome point.
-- For an unmarked piece, `--mirror` asks for the direction that you marked on its image, and for none
-  if you marked both or neither. If `complete` adds the other direction, its line ends with
-  `# gave way`. That this only happens where it has to is only tested, and so are `check`'s list and
-  the count.
-- Wherever `--layers` alone finds an order, it finds one with `--mirror` too.
+- `complete` prints your text unchanged. It then adds every direction that it filled in, or none if
+  `--layers` found no order.
+- No face is stretched.
+- A command exits with 0 just when no trouble was found and, with `--layers`, an order was found.
+- Unless `--layers` settled the layers, `check`'s report and the summary end with the warning.
+- A verdict on the layers takes all your marks into account, and never blames a filled-in direction.
+- `--mirror` asks for the directions that you marked on the images, and `complete` marks each line
+  that got the other one. The option adds no crease, moves no face and changes no troublesome point.
+  Wherever `--layers` alone finds an order, it finds one with `--mirror` too.
 
-**Checked on every run**
-- After filling in, every meeting that isn't trouble has all its directions, and passes the wedge
-  test. It's proved that no verdict is given without that check, and that the meeting's mountains
-  and valleys then differ by two.
-- The faces on the two sides of every crease are mirror images over it. It's proved that no folded
-  position is given without that check, and that it makes every route give a face the same position.
-- An order of the layers keeps your marks, has no ring of three faces over one spot, has no face
-  inside a fold that it lies across, and has no two folds that interlock. It's proved that you're
-  never told that the layers can be stacked without that check, that the check misses none of these
-  faults, and that the directions are the ones that this order gives.
-- The search's argument for a collision holds, step by step. It's proved that no collision is
-  reported without that check, and that every order of the blamed faces then has one of those
-  faults, whichever way the unmarked creases fold.
-- The first face starts the sheet's top edge, and outlines follow the edge in straight lines.
+**These rules are checked on every run.** It's proved that no answer is given without its check.
+- Every meeting that isn't trouble has all its directions, and passes the local test.
+- Every route across the sheet gives a face the same folded position.
+- An order of the layers keeps your marks, and has no ring of three faces over one spot, no face
+  through a fold, and no two folds that interlock.
+- When a collision is reported, every order of the blamed faces fails that check.
 
-**Only tested**
-- The wedge test agrees with trying every order of layers, for all 65,535 ways that marked and
-  unmarked creases can meet at a point.
-- Points on the sheet's edge need no test: some order of layers suits every way that creases can
-  meet there.
-- Reported trouble is real: on small random designs, an exhaustive search finds no directions that
-  avoid it. Larger ones that are known to pass are filled in again after marks are erased.
-- The last verdict comment that `complete` prints says what that run found, whatever comments a
-  random design already has, and no comment is added without need.
-- The faces tile the sheet, and there's a folded position whenever every route agrees.
-- What `faces` lists, the terminal's drawing, and the marks in both drawings agree on random designs
-  with a slow model that folds the sheet a quarter of a square at a time.
-- The picture shows each crease that you marked in its color, and solid. Each filled-in piece that's
-  long enough to be drawn has a gap, on a sheet of any size. Its shapes only match examples.
-- The two checks on layers take as given each face's folded shape, which faces lie across a fold,
-  and which folds land on each other. Those, and the piles that `faces` lists, agree on small random
-  designs with a slow model that stacks the sheet a quarter of a square at a time.
-- In that model, a blamed group of up to 12 faces collides, and has no face to spare.
-- The edges that are drawn from above lie just where different faces show, and each number lies
-  inside its face. The colors of the two sides and the shading only match examples.
-- On small random designs, mirrored directions all stay if they can fold together. One only gives
-  way if it can't stay beside the rest, going by an exhaustive search for the local tests, and by
-  the search's own answer for the layers.
-- While mirrored directions are added one at a time, more work loses none that was settled, and one
-  only gives way without need if the work is said to have run out.
-- What `check`, `complete` and the summary say gave way is just the pieces that didn't get their
-  mirrored directions.
-- `--mirror` takes seconds on those tessellations, marked in five ways.
-- The search finishes on designs of the sizes above, and stops at its limit.
+**These are only tested,** by examples or against slow models on small designs.
+- The options, the file and the sheet's size are read rightly, and a comment hides no crease. A valid
+  design is accepted, and never stops at one of those checks.
+- The local test agrees with trying every order of the layers around a point, for all 65,535 ways that
+  creases can meet there. The trouble that's reported is real.
+- The faces tile the sheet. The two checks on layers are rightly told each face's folded shape, which
+  faces lie across a fold, and which folds land on each other.
+- A blamed group of up to 12 faces has no face to spare. A mirrored direction only gives way if it has
+  to, or if you're told that the work ran out.
+- The reports, lists and drawings show what was found, the last comment on the layers is up to date,
+  and the summary reaches standard error.
+
+`stet prove --list-claims` lists all that's proved. NOTES.md has the finer rules, and AGENTS.md is a
+guide to the code.
